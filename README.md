@@ -1,0 +1,3 @@
+# Whichever Line You Join
+
+A terminal board game for two cursed shoppers. SPEC.md describes it.
