@@ -40,3 +40,41 @@ pub fn Checkout.new(take queues: Queues, take outside: List<Relative>) -> Checko
 pub fn Checkout.items_left(self, side: Side) -> Int {
   @queues.sum(queue => queue.sum(it => if it.relative.side == side { Int(it.items) } else { 0 }))
 }
+
+// Scans one item of whoever is at this lane's register. They go outside if it was their last.
+fn Checkout.scan_lane(edit self, lane: Lane) {
+  claim has_advanced(old @queues[lane], @queues[lane])
+  claim every other: Lane { other == lane or @queues[other] == old @queues[other] }
+
+  front = @queues[lane].first() else return
+  if front.items > 1 {
+    @queues[lane][0].items -= 1
+  } else {
+    @outside.push(@queues[lane].remove(0).relative)
+  }
+}
+
+// Scans an item in every lane but these two, which may be the same one.
+pub fn Checkout.scan_all_but(edit self, stopped: Lane, also_stopped: Lane) {
+  claim every lane: Lane {
+    if lane == stopped or lane == also_stopped {
+      @queues[lane] == old @queues[lane]
+    } else {
+      has_advanced(old @queues[lane], @queues[lane])
+    }
+  }
+
+  for lane in 0..lane_count {
+    if lane != stopped and lane != also_stopped { @scan_lane(lane) }
+  }
+}
+
+// Exactly one item has gone from the front of the queue, if it had any.
+pub spec fn has_advanced(before: [Shopper], after: [Shopper]) -> Bool {
+  if before.size == 0 { return after.size == 0 }
+  if before[0].items == 1 { return after == before[1..] }
+  after.size == before.size
+    and after[0].relative == before[0].relative
+    and after[0].items == before[0].items - 1
+    and after[1..] == before[1..]
+}

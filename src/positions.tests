@@ -1,0 +1,27 @@
+// Lets a test write a checkout as text: "grandma 2, uncle 1 | | twin 3 | |", front first.
+import arrays
+import ./checkout { Checkout, Queues, lane_count }
+import ./relatives { Items, Relative, Shopper }
+
+fn read_shopper(text: Str) -> Shopper? {
+  (name, items) = text.trim().cut(' ')
+  relative = try Relative.from_name(name)
+  Shopper { relative, items: try Items.of(try (try items).to_int()) }
+}
+
+fn read_queue(text: Str) -> List<Shopper> {
+  if text.is_blank() { return [] }
+  text.split(',').map(it => read_shopper(it) else panic("a test has a bad shopper"))
+}
+
+// Anyone who isn't named is already outside.
+pub fn checkout_of(text: Str) -> Checkout {
+  lanes = text.split('|').map(it => read_queue(it))
+  queues = arrays.from_list<lane_count, List<Shopper>>(lanes) else panic("a test needs five lanes")
+  outside = Relative.all.filter(
+    relative => not queues.any(queue => queue.any(it => it.relative == relative))
+  )
+  Checkout(queues, outside)
+}
+
+pub fn queues_of(text: Str) -> Queues { checkout_of(text).queues }
