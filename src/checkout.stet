@@ -78,3 +78,53 @@ pub spec fn has_advanced(before: [Shopper], after: [Shopper]) -> Bool {
     and after[0].items == before[0].items - 1
     and after[1..] == before[1..]
 }
+
+// What the manager did. The relatives are in the order in which they joined their new queue.
+pub data Transfer { to: Lane, relatives: List<Relative> }
+
+// The other lane with the fewest shoppers, and the first of those if there's a tie.
+fn Checkout.shortest_besides(self, from: Lane) -> Lane {
+  claim is_shortest_besides(@queues, from, result)
+
+  var shortest: Lane = if from == 0 { 1 } else { 0 }
+  for lane in 0..lane_count {
+    if lane != from and @queues[lane].size < @queues[shortest].size { shortest = lane }
+  }
+
+  shortest
+}
+
+pub spec fn is_shortest_besides(queues: Queues, from: Lane, chosen: Lane) -> Bool {
+  chosen != from and every other: Lane {
+    if other != from { (queues[chosen].size, chosen) <= (queues[other].size, other) }
+  }
+}
+
+// Sends the back half of a queue to the shortest one, in reverse order.
+pub fn Checkout.call_manager(edit self, from: Lane) -> Transfer {
+  claim is_shortest_besides(old @queues, from, result.to)
+  claim every lane: Lane {
+    @queues[lane] == after_manager(old @queues, from, result.to, lane)
+  }
+
+  claim result.relatives == back_half(old @queues[from]).reversed().map(it => it.relative)
+
+  to = @shortest_besides(from)
+  size = @queues[from].size
+  var sent = @queues[from].split_off(size - size / 2)
+  sent.reverse()
+  relatives = sent.map(it => it.relative)
+  @queues[to].append(sent)
+  Transfer { to, relatives }
+}
+
+// In an odd queue, the middle shopper belongs to the front half.
+pub spec fn front_half(queue: [Shopper]) -> [Shopper] { queue[..(queue.size + 1) / 2] }
+pub spec fn back_half(queue: [Shopper]) -> [Shopper] { queue[(queue.size + 1) / 2..] }
+
+// Who is in `lane` once the manager has moved people between `from` and `to`.
+pub spec fn after_manager(queues: Queues, from: Lane, to: Lane, lane: Lane) -> [Shopper] {
+  if lane == from { return front_half(queues[from]) }
+  if lane == to { return queues[to] + back_half(queues[from]).reversed() }
+  queues[lane]
+}
