@@ -41,6 +41,14 @@ pub fn Checkout.items_left(self, side: Side) -> Int {
   @queues.sum(queue => queue.sum(it => if it.relative.side == side { Int(it.items) } else { 0 }))
 }
 
+pub fn Checkout.is_out(self, side: Side) -> Bool {
+  claim result == every lane: Lane {
+    every it in @queues[lane] { it.relative.side != side }
+  }
+
+  @queues.all(queue => queue.all(it => it.relative.side != side))
+}
+
 // Scans one item of whoever is at this lane's register. They go outside if it was their last.
 fn Checkout.scan_lane(edit self, lane: Lane) {
   claim has_advanced(old @queues[lane], @queues[lane])

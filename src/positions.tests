@@ -1,6 +1,7 @@
 // Lets a test write a checkout as text: "grandma 2, uncle 1 | | twin 3 | |", front first.
 import arrays
-import ./checkout { Checkout, Queues, lane_count }
+import ./checkout { Checkout, Lane, Queues, lane_count }
+import ./game { Game }
 import ./relatives { Items, Relative, Shopper }
 
 fn read_shopper(text: Str) -> Shopper? {
@@ -25,3 +26,14 @@ pub fn checkout_of(text: Str) -> Checkout {
 }
 
 pub fn queues_of(text: Str) -> Queues { checkout_of(text).queues }
+
+// Plays these lanes in turn, counted from 0. You start in lane 0, and Maureen in lane 4.
+pub fn game_of(text: Str, moves: [Lane]) -> Game {
+  var game = Game(checkout_of(text))
+  for lane in moves {
+    if not game.allows(lane) { panic("a test makes an illegal move") }
+    _ = game.play(lane)
+  }
+
+  game
+}

@@ -1,0 +1,101 @@
+import random
+import ./deal
+import ./positions { game_of, queues_of }
+import ./relatives { Relative }
+
+test "you have to change lanes, and so does Maureen" {
+  lanes: [Lane; 5] = [0, 1, 2, 3, 4]
+  position = "grandma 5 | uncle 5 | | |"
+  expect lanes.filter(lane => game_of(position, []).allows(lane)) == [1, 2, 3, 4]
+  expect lanes.filter(lane => game_of(position, [1]).allows(lane)) == [0, 1, 2, 3]
+}
+
+test "stalling her uncle stalls your grandmother, through Maureen's move too" {
+  game = game_of("mom 4 | uncle 1, grandma 5 | twin 3 | | son 3", [1, 2])
+  expect game.checkout.queues == queues_of("mom 2 | uncle 1, grandma 5 | twin 2 | | son 2")
+}
+
+test "the manager comes before the scan, for either player" {
+  yours = game_of("| | | | uncle 5, dad 5, twin 3, mom 4", [4])
+  expect yours.checkout.queues == queues_of("mom 3, twin 3 | | | | uncle 5, dad 5")
+
+  hers = game_of("| uncle 5, dad 5, twin 3, mom 4 | | |", [1, 1])
+  expect hers.checkout.queues == queues_of("mom 3, twin 3 | uncle 5, dad 5 | | |")
+}
+
+test "the first household out wins, and a dead heat is a draw" {
+  position = "| mom 1 | twin 1 | |"
+  expect game_of(position, []).outcome() is none
+  expect game_of(position, [2]).outcome() == Outcome { ending: :out, winner: :you }
+  expect game_of(position, [1]).outcome() == Outcome { ending: :out, winner: :maureen }
+  expect game_of(position, [3]).outcome() == Outcome { ending: :out, winner: none }
+  expect not game_of(position, [3]).allows(0)
+}
+
+// You keep returning to lane 1, so it scans just 14 items all evening, and never gets to these two.
+fn stalemate(last_two: Str) -> Outcome? {
+  cycle: [Lane; 4] = [1, 3, 0, 4]
+  moves = List.filled_by(closing_time, minute => cycle[minute % 4])
+  game_of("| uncle 5, mother 5, husband 4, {last_two} | | |", moves).outcome()
+}
+
+test "closing time settles a stalemate by items left" {
+  expect stalemate("mom 2, twin 3") == Outcome { ending: :closing, winner: :you }
+  expect stalemate("mom 4, twin 3") == Outcome { ending: :closing, winner: :maureen }
+  expect stalemate("mom 3, twin 3") == Outcome { ending: :closing, winner: none }
+}
+
+// The spec's rules again, on a different layout: a queue has one entry for each item.
+type Model { lanes: List<List<Relative>>, mover_at: Int = 0, other_at: Int = 4 }
+
+fn model_lanes(game: Game) -> List<List<Relative>> {
+  game.checkout.queues.map(queue => queue.flat_map(it => List.filled(it.items, it.relative)))
+}
+
+fn Model.people(self, lane: Int) -> List<Relative> {
+  var people = copy @lanes[lane]
+  people.dedup()
+  people
+}
+
+fn Model.join(edit self, lane: Int) {
+  if lane == @other_at {
+    others = [0, 1, 2, 3, 4].filter(it => it != lane)
+    shortest = others.sorted_by(it => @people(it).size)[0]
+    people = @people(lane)
+    for person in people.reversed().first_items(people.size / 2) {
+      cart = @lanes[lane].filter(it => it == person)
+      @lanes[lane].retain(it => it != person)
+      @lanes[shortest].append(cart)
+    }
+  }
+
+  for at, edit items in @lanes {
+    if at != lane and at != @other_at and not items.is_empty() { items.remove(0) }
+  }
+
+  @mover_at = @other_at
+  @other_at = lane
+}
+
+fn Model.items(self, side: Side) -> Int { @lanes.sum(items => items.count(it => it.side == side)) }
+
+test "whole games agree with a plain model" (seed: u32) {
+  var rng = random.new(seed)
+  var game = Game(deal.scatter(edit rng))
+  var model = Model { lanes: model_lanes(game) }, moves = 0
+  while model.items(:you) > 0 and model.items(:maureen) > 0 and moves < 30 {
+    lane = (model.mover_at + 1 + rng.below(4)) % 5
+    if not game.allows(lane) { panic("a legal move was refused") }
+    _ = game.play(lane)
+    model.join(lane)
+    moves += 1
+    expect model_lanes(game) == model.lanes
+    for side in Side.all { expect game.checkout.items_left(side) == model.items(side) }
+  }
+
+  outcome = game.outcome() else panic("the game should be over")
+  for side in Side.all {
+    expect (outcome.winner == side) == (model.items(side) < model.items(side.rival))
+  }
+}
