@@ -119,3 +119,12 @@ pub fn Game.play(edit self, lane: Lane) -> Transfer? {
   @minutes += 1
   transfer
 }
+
+// The game as it would be after this move.
+pub fn Game.after(self, lane: Lane) -> Game {
+  proved require @allows(lane)
+
+  var next = self
+  _ = next.play(lane)
+  next
+}
