@@ -1,20 +1,36 @@
 // Whichever Line You Join: a board game for two cursed shoppers.
 import cli
-import random
-import ./board
-import ./deal
-import ./game { Game }
+import io
+import ./planner { Level }
+import ./session { Session }
 
 // Get your household through the checkouts before Maureen does. Any lane you stand in stops.
 data Options {
-  seed: u32?,  // play this deal again
+  level: Level = :regular,  // how hard Maureen is to beat, from easiest to hardest
+  seed: u32?,               // play this deal again
 }
 
-Options is cli.Cli { seed as "--seed N" }
+Options is cli.Cli { level as "--level", seed as "--seed N" }
+
+fn print_paragraph(lines: [Text]) {
+  if lines.is_empty() { return }
+  for line in lines { Console.print(line) }
+  Console.print("")
+}
 
 fn main() -> u8 {
   options = cli.read<Options>("whichever") catch e { return cli.report(e) }
-  var rng = random.new(options.seed else Random.below(1_000_000))
-  for line in board.draw(Game(deal.scatter(edit rng))) { Console.print(line) }
+  var session = Session(options.level, options.seed else u32(Random.below(1_000_000)))
+  var input = io.stdin()
+  print_paragraph(session.opening())
+  while not session.is_over() {
+    Console.print(session.prompt())
+    answer = input.read_line() catch e { return io.report(2, "whichever: {e}") }
+    line = answer else break
+    Console.print("")
+    print_paragraph(session.respond(line.utf8_lossy()))
+  }
+
+  for line in session.farewell() { Console.print(line) }
   0
 }

@@ -3,4 +3,5 @@
 set -eu
 
 "$PROGRAM" --help | grep -q usage
-"$PROGRAM" --seed 1 | grep -q Grandma
+"$PROGRAM" --seed 1 < /dev/null > out
+grep -q Grandma out

@@ -1,0 +1,61 @@
+// Puts what happens into words.
+import ./board { clock }
+import ./checkout { Transfer }
+import ./game { Outcome }
+import ./relatives { Relative }
+import ./visit { Turn }
+
+pub const rules = """
+  Any line you join stops moving. Maureen has the same condition.
+  Get your household (o) outside before hers (#). You are holding one lemon.
+
+  - On your turn you must change lanes. Then every lane without either of you
+    scans one item, from the top. Then Maureen does the same.
+  - If one of you joins the other, a manager first sends the back half of that
+    queue (rounded down) to the shortest other one, in reverse order. That's
+    the one with the fewest people, and then the lowest number.
+  - The store closes at 9:00. Then the household with fewer items left wins.
+  """
+
+// Joins words as in "a, b and c".
+pub fn list_of(words: [Text], conjunction: Str) -> Text {
+  last = words.last() else return ""
+  if words.size == 1 { return last }
+  "{words[..words.size - 1].join(", ")} {conjunction} {last}"
+}
+
+fn names(relatives: [Relative]) -> Text {
+  list_of(relatives.map(it => "{it.side.owner} {it.title.lower_ascii()}"), "and")
+}
+
+fn describe_manager(transfer: Transfer) -> Text {
+  if transfer.relatives.is_empty() {
+    return "A manager comes, finds nothing to halve, and leaves."
+  }
+
+  "A manager sends {names(transfer.relatives)} to lane {transfer.to + 1}."
+}
+
+pub fn describe_turn(turn: Turn) -> List<Text> {
+  joins = match turn.mover {
+    :you => "You join"
+    :maureen => "Maureen joins"
+  }
+
+  var lines: List<Text> = ["{clock(turn.started)}  {joins} lane {turn.lane + 1}."]
+  if turn.transfer is some(transfer) { lines.push("      {describe_manager(transfer)}") }
+  if not turn.went_outside.is_empty() { lines.push("      Out: {names(turn.went_outside)}.") }
+  lines
+}
+
+pub fn describe_outcome(outcome: Outcome) -> Str {
+  match (outcome.ending, outcome.winner) {
+    (:out, some(:you)) => "Your household is out. You win. They leave without you."
+    (:out, some(:maureen)) => "Her household is out. Maureen wins. She says it was nice to see you."
+    (:out, none) => "Both households reach the door together, and wedge. It's a draw."
+    (:closing, some(:you)) => "The store closes. Your household has fewer items left. You win."
+    (:closing, some(:maureen)) =>
+      "The store closes. Her household has fewer items left. Maureen wins."
+    (:closing, none) => "The store closes, with as many items left on each side. It's a draw."
+  }
+}

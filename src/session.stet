@@ -1,0 +1,91 @@
+// The conversation with the player: a line comes in, and lines go out.
+import random
+import ./board
+import ./checkout { Lane, lane_count }
+import ./deal
+import ./game { Game }
+import ./narration
+import ./planner { Level }
+import ./visit { Visit }
+
+const commands = "Type a lane's number to join it. You can also type board, help or quit."
+
+type Command = join(Lane) | board | help | quit
+
+fn parse_lane(word: Str) -> Lane? {
+  number = try word.to_int()
+  if 1 <= number <= lane_count { number - 1 } else { none }
+}
+
+fn parse_command(line: Str) -> Command? {
+  match line.lower_ascii().words().list() {
+    ["board" | "b"] => :board
+    ["help" | "h" | "?"] => :help
+    ["quit" | "q"] => :quit
+    [word] => :join(try parse_lane(word))
+    else => none
+  }
+}
+
+pub type Session { visit: Visit, level: Level, seed: u32, has_quit: Bool = false }
+  // Whenever the player is asked for a move, it's their turn and not Maureen's.
+  claim @visit.game.mover() == :you or @visit.game.outcome() is not none
+
+pub fn Session.new(level: Level, seed: u32) -> Session {
+  var rng = random.new(seed)
+  Session { visit: Visit(Game(deal.scatter(edit rng))), level, seed }
+}
+
+pub fn Session.is_over(self) -> Bool { @has_quit or @visit.game.outcome() is not none }
+
+pub fn Session.opening(self) -> List<Text> {
+  maureen = "Maureen is {@level.name}, and thinks {@level.planner.moves_ahead} moves ahead."
+  lines: List<Text> = [
+    "WHICHEVER LINE YOU JOIN",
+    "",
+    narration.rules,
+    "",
+    commands,
+    "This is deal {@seed}. {maureen}",
+    "",
+  ]
+  lines + board.draw(@visit.game)
+}
+
+pub fn Session.prompt(self) -> Text {
+  lanes = List.filled_by(lane_count, lane => lane).filter(lane => @visit.game.allows(lane))
+  "Which lane: {narration.list_of(lanes.map(lane => "{lane + 1}"), "or")}?"
+}
+
+pub fn Session.respond(edit self, line: Str) -> List<Text> {
+  command = parse_command(line) else return ["Unexpected item in the typing area.", commands]
+  match command {
+    :join(lane) if not @visit.game.allows(lane) => ["You're in lane {lane + 1}. You have to move."]
+    :join(lane) => play_round(edit @visit, lane, @level)
+    :board => board.draw(@visit.game)
+    :help => [narration.rules, "", commands]
+    :quit => {
+      @has_quit = true
+      []
+    }
+  }
+}
+
+// Plays your move, and then Maureen's unless yours ends the game.
+fn play_round(edit visit: Visit, lane: Lane, level: Level) -> List<Text> {
+  proved require visit.game.allows(lane) and visit.game.mover() == :you
+  claim visit.game.mover() == :you or visit.game.outcome() is not none
+
+  var lines = narration.describe_turn(visit.play(lane))
+  if visit.game.outcome() is none {
+    lines += narration.describe_turn(visit.play(level.planner.choose(visit.game)))
+  }
+
+  lines.push("")
+  lines + board.draw(visit.game)
+}
+
+pub fn Session.farewell(self) -> List<Text> {
+  outcome = @visit.game.outcome() else return ["You put down the lemon and go. Your lane moves."]
+  [narration.describe_outcome(outcome)]
+}

@@ -1,0 +1,22 @@
+test "a move gets Maureen's reply, and the prompt leaves out your lane" {
+  var session = Session(:regular, 1)
+  expect session.prompt() == "Which lane: 2, 3, 4 or 5?"
+  lines = session.respond(" 3 ")
+  expect lines[0] == "8:30  You join lane 3."
+  expect lines.any(line => line.starts_with("8:31  Maureen joins"))
+  expect session.prompt() == "Which lane: 1, 2, 4 or 5?"
+}
+
+test "staying put, a mistake or a question doesn't cost a turn" {
+  var session = Session(:regular, 1)
+  before = session.visit.game
+  line = each("1", "0", "6", "-9223372036854775808", "", "2 3", "lemon", "BOARD", "help")
+  expect not session.respond(line).is_empty()
+  expect session.visit.game == before and not session.is_over()
+}
+
+test "any line plays a whole round or nothing" (line: Text) {
+  var session = Session(:distracted, 1)
+  _ = session.respond(line)
+  expect session.visit.game.minutes is 0 | 2
+}
