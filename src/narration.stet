@@ -17,6 +17,9 @@ pub const rules = """
   - The store closes at 9:00. Then the household with fewer items left wins.
   """
 
+// The two lanes that you and Maureen start in.
+pub const first_announcement = "\"Lanes 1 and 5 are paused for the usual reasons.\""
+
 // Joins words as in "a, b and c".
 pub fn list_of(words: [Text], conjunction: Str) -> Text {
   last = words.last() else return ""
@@ -43,6 +46,7 @@ pub fn describe_turn(turn: Turn) -> List<Text> {
   }
 
   var lines: List<Text> = ["{clock(turn.started)}  {joins} lane {turn.lane + 1}."]
+  lines.push("      \"Lane {turn.lane + 1} is paused {turn.stoppage.reason}.\"")
   if turn.transfer is some(transfer) { lines.push("      {describe_manager(transfer)}") }
   if not turn.went_outside.is_empty() { lines.push("      Out: {names(turn.went_outside)}.") }
   lines

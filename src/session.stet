@@ -6,6 +6,7 @@ import ./deal
 import ./game { Game }
 import ./narration
 import ./planner { Level }
+import ./stoppages
 import ./visit { Visit }
 
 const commands = "Type a lane's number to join it. You can also type board, help or quit."
@@ -33,7 +34,8 @@ pub type Session { visit: Visit, level: Level, seed: u32, has_quit: Bool = false
 
 pub fn Session.new(level: Level, seed: u32) -> Session {
   var rng = random.new(seed)
-  Session { visit: Visit(Game(deal.scatter(edit rng))), level, seed }
+  game = Game(deal.scatter(edit rng))
+  Session { visit: Visit(game, stoppages.schedule(edit rng)), level, seed }
 }
 
 pub fn Session.is_over(self) -> Bool { @has_quit or @visit.game.outcome() is not none }
@@ -47,6 +49,8 @@ pub fn Session.opening(self) -> List<Text> {
     "",
     commands,
     "This is deal {@seed}. {maureen}",
+    "",
+    narration.first_announcement,
     "",
   ]
   lines + board.draw(@visit.game)

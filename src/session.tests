@@ -20,3 +20,14 @@ test "any line plays a whole round or nothing" (line: Text) {
   _ = session.respond(line)
   expect session.visit.game.minutes is 0 | 2
 }
+
+test "every move is announced, and no announcement is heard twice" (seed: u32) {
+  var session = Session(:distracted, seed), reasons = List<Text>(), lane = 2
+  while not session.is_over() {
+    reasons += session.respond("{lane}")
+      .filter_map(line => line.cut_text(" is paused ").1.map(it => copy it))
+    lane = 5 - lane
+  }
+
+  expect Set.of(reasons).size == session.visit.game.minutes
+}

@@ -2,19 +2,23 @@
 import ./checkout { Lane, Transfer }
 import ./game { Game, Minutes }
 import ./relatives { Relative, Side }
+import ./stoppages { Schedule, Stoppage }
 
 // One move and the scan after it, which take a minute.
 pub data Turn {
   started: Minutes,
   mover: Side,
   lane: Lane,
+  stoppage: Stoppage,
   transfer: Transfer?,
   went_outside: List<Relative>,
 }
 
-pub type Visit { pub readonly game: Game, pub readonly turns: List<Turn> }
+pub type Visit { pub readonly game: Game, pub readonly turns: List<Turn>, schedule: Schedule }
 
-pub fn Visit.new(take game: Game) -> Visit { Visit { game, turns: [] } }
+pub fn Visit.new(take game: Game, take schedule: Schedule) -> Visit {
+  Visit { game, turns: [], schedule }
+}
 
 pub fn Visit.play(edit self, lane: Lane) -> Turn {
   proved require @game.allows(lane)
@@ -24,7 +28,7 @@ pub fn Visit.play(edit self, lane: Lane) -> Turn {
   already_outside = @game.checkout.outside.size
   transfer = @game.play(lane)
   went_outside = copy @game.checkout.outside[already_outside..]
-  turn = Turn { started, mover, lane, transfer, went_outside }
+  turn = Turn { started, mover, lane, stoppage: @schedule[started], transfer, went_outside }
   @turns.push(turn)
   turn
 }
