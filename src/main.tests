@@ -34,6 +34,7 @@ test "quitting, or the end of the input, leaves the game" with scenarios {
     result = run_command("", input: each("2\nquit\n3\n", "2"))
     expect result.exit_code == 0 and result.stdout.contains("You put down the lemon")
     expect result.stdout.count("You join") == 1
+    expect result.stdout.contains("TOTAL WAITING                        2 MIN")
   })
 }
 

@@ -29,6 +29,15 @@ test "the verdict names the winner" (outcome: Outcome) {
 
 test "every announcement fits on a line" {
   stoppage = each(Stoppage.all)
-  turn = Turn { started: 0, mover: :you, lane: 1, stoppage, transfer: none, went_outside: [] }
+  turn = Turn {
+    started: 0,
+    mover: :you,
+    lane: 1,
+    stoppage,
+    transfer: none,
+    in_your_lane: [],
+    went_outside: [],
+  }
+
   expect describe_turn(turn).all(line => line.size < 80)
 }

@@ -6,6 +6,7 @@ import ./deal
 import ./game { Game }
 import ./narration
 import ./planner { Level }
+import ./receipt
 import ./stoppages
 import ./visit { Visit }
 
@@ -90,6 +91,11 @@ fn play_round(edit visit: Visit, lane: Lane, level: Level) -> List<Text> {
 }
 
 pub fn Session.farewell(self) -> List<Text> {
-  outcome = @visit.game.outcome() else return ["You put down the lemon and go. Your lane moves."]
-  [narration.describe_outcome(outcome)]
+  verdict = match @visit.game.outcome() {
+    some(outcome) => narration.describe_outcome(outcome)
+    none => "You put down the lemon and go. Your lane moves."
+  }
+
+  lines: List<Text> = [verdict, ""]
+  lines + receipt.print(@visit)
 }

@@ -11,6 +11,7 @@ pub data Turn {
   lane: Lane,
   stoppage: Stoppage,
   transfer: Transfer?,
+  in_your_lane: List<Relative>,  // They were held up during the scan.
   went_outside: List<Relative>,
 }
 
@@ -27,8 +28,18 @@ pub fn Visit.play(edit self, lane: Lane) -> Turn {
   mover = @game.mover()
   already_outside = @game.checkout.outside.size
   transfer = @game.play(lane)
+  in_your_lane = @game.checkout.queues[@game.lane_of(:you)].map(it => it.relative)
   went_outside = copy @game.checkout.outside[already_outside..]
-  turn = Turn { started, mover, lane, stoppage: @schedule[started], transfer, went_outside }
+  turn = Turn {
+    started,
+    mover,
+    lane,
+    stoppage: @schedule[started],
+    transfer,
+    in_your_lane,
+    went_outside,
+  }
+
   @turns.push(turn)
   turn
 }
