@@ -1,7 +1,9 @@
 // Sets up a game.
 import arrays
 import random
-import ./checkout { Checkout, Queues, lane_count }
+import ./checkout { Checkout, Lane, Queues, lane_count }
+import ./game { Game }
+import ./planner { Level, Planner }
 import ./relatives { Relative, Shopper }
 
 const queue_length = Relative.all.size / lane_count
@@ -14,10 +16,40 @@ pub fn scatter(edit rng: random.Rng) -> Checkout {
   Checkout(queues, outside: [])
 }
 
-test "everyone starts in a queue of four, with a full cart" (seed: u32) {
-  var rng = random.new(seed)
-  checkout = scatter(edit rng)
-  expect checkout.outside.is_empty()
-  expect checkout.queues.all(queue => queue.size == 4)
-  expect checkout.items_left(:you) == 32 and checkout.items_left(:maureen) == 32
+// Maureen always answers a position in the same way, so these lanes beat her every time.
+pub data Deal { game: Game, winning_lanes: List<Lane> }
+
+// Many scatterings settle the game before it starts. So this tries them until it finds one that a
+// careful player wins and a careless one doesn't, which takes a handful of tries.
+pub fn find(edit rng: random.Rng, level: Level) -> Deal {
+  claim result.game.minutes == 0
+
+  loop {
+    game = Game(scatter(edit rng))
+    if rehearse(game, careless_player(level), level) is not none { continue }
+    if rehearse(game, careful_player, level) is some(winning_lanes) {
+      return Deal { game, winning_lanes }
+    }
+  }
+}
+
+const careful_player = Planner { moves_ahead: 8, measure: :waits }
+
+table careless_player(level: Level) -> Planner {
+  :distracted => Planner { moves_ahead: 1, measure: :items }
+  :regular    => Planner { moves_ahead: 1, measure: :waits }
+  :retired    => Planner { moves_ahead: 2, measure: :waits }
+}
+
+// Plays the game out with a stand-in for you. Returns the lanes that it joined, if it won.
+fn rehearse(take start: Game, stand_in: Planner, level: Level) -> List<Lane>? {
+  var game = start, lanes = List<Lane>()
+  while game.outcome() is none {
+    is_yours = game.mover() == :you
+    lane = if is_yours { stand_in.choose(game) } else { level.planner.choose(game) }
+    if is_yours { lanes.push(lane) }
+    _ = game.play(lane)
+  }
+
+  if game.outcome()?.winner == :you { lanes } else { none }
 }

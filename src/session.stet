@@ -3,16 +3,15 @@ import random
 import ./board
 import ./checkout { Lane, lane_count }
 import ./deal
-import ./game { Game }
 import ./narration
 import ./planner { Level }
 import ./receipt
 import ./stoppages
 import ./visit { Visit }
 
-const commands = "Type a lane's number to join it. You can also type board, help or quit."
+const commands = "Type a lane's number to join it, or board, spoiler, help or quit."
 
-type Command = join(Lane) | board | help | quit
+type Command = join(Lane) | board | spoiler | help | quit
 
 fn parse_lane(word: Str) -> Lane? {
   number = try word.to_int()
@@ -22,6 +21,7 @@ fn parse_lane(word: Str) -> Lane? {
 fn parse_command(line: Str) -> Command? {
   match line.lower_ascii().words().list() {
     ["board" | "b"] => :board
+    ["spoiler"] => :spoiler
     ["help" | "h" | "?"] => :help
     ["quit" | "q"] => :quit
     [word] => :join(try parse_lane(word))
@@ -29,14 +29,25 @@ fn parse_command(line: Str) -> Command? {
   }
 }
 
-pub type Session { visit: Visit, level: Level, seed: u32, has_quit: Bool = false }
+pub type Session {
+  visit: Visit,
+  level: Level,
+  seed: u32,
+  winning_lanes: List<Lane>,
+  has_quit: Bool = false,
+}
   // Whenever the player is asked for a move, it's their turn and not Maureen's.
   claim @visit.game.mover() == :you or @visit.game.outcome() is not none
 
 pub fn Session.new(level: Level, seed: u32) -> Session {
   var rng = random.new(seed)
-  game = Game(deal.scatter(edit rng))
-  Session { visit: Visit(game, stoppages.schedule(edit rng)), level, seed }
+  dealt = deal.find(edit rng, level)
+  Session {
+    visit: Visit(dealt.game, stoppages.schedule(edit rng)),
+    level,
+    seed,
+    winning_lanes: dealt.winning_lanes,
+  }
 }
 
 pub fn Session.is_over(self) -> Bool { @has_quit or @visit.game.outcome() is not none }
@@ -68,6 +79,9 @@ pub fn Session.respond(edit self, line: Str) -> List<Text> {
     :join(lane) if not @visit.game.allows(lane) => ["You're in lane {lane + 1}. You have to move."]
     :join(lane) => play_round(edit @visit, lane, @level)
     :board => board.draw(@visit.game)
+    :spoiler => [
+      "From the start, these lanes win: {@winning_lanes.map(lane => "{lane + 1}").join(" ")}",
+    ]
     :help => [narration.rules, "", commands]
     :quit => {
       @has_quit = true
@@ -96,6 +110,11 @@ pub fn Session.farewell(self) -> List<Text> {
     none => "You put down the lemon and go. Your lane moves."
   }
 
-  lines: List<Text> = [verdict, ""]
-  lines + receipt.print(@visit)
+  var lines: List<Text> = [verdict, ""]
+  lines += receipt.print(@visit)
+  if @visit.game.outcome()?.winner != :you {
+    lines += ["", "This deal can be won. To try again, use --level {@level.name} --seed {@seed}"]
+  }
+
+  lines
 }

@@ -10,7 +10,7 @@ test "a move gets Maureen's reply, and the prompt leaves out your lane" {
 test "staying put, a mistake or a question doesn't cost a turn" {
   var session = Session(:regular, 1)
   before = session.visit.game
-  line = each("1", "0", "6", "-9223372036854775808", "", "2 3", "lemon", "BOARD", "help")
+  line = each("1", "0", "6", "-9223372036854775808", "", "2 3", "lemon", "BOARD", "spoiler", "help")
   expect not session.respond(line).is_empty()
   expect session.visit.game == before and not session.is_over()
 }
@@ -30,4 +30,16 @@ test "every move is announced, and no announcement is heard twice" (seed: u32) {
   }
 
   expect Set.of(reasons).size == session.visit.game.minutes
+}
+
+test "the spoiler wins the game" {
+  var session = Session(each(Level.all), u32(each(0..8)))
+  (_, some(lanes)) = session.respond("spoiler")[0].cut(':') else panic("the spoiler has no lanes")
+  for lane in lanes.words() {
+    expect not session.is_over()
+    _ = session.respond(lane)
+  }
+
+  expect session.visit.game.outcome()?.winner == :you
+  expect not session.farewell().any(line => line.contains("try again"))
 }
