@@ -3,15 +3,19 @@ import random
 import ./board
 import ./checkout { Lane, lane_count }
 import ./deal
+import ./game { Game }
 import ./narration
 import ./planner { Level }
 import ./receipt
 import ./stoppages
 import ./visit { Visit }
 
-const commands = "Type a lane's number to join it, or board, spoiler, help or quit."
+const commands = """
+  Type a lane's number to join it, or "try 3" to see what lane 3 would do.
+  You can also type board, spoiler, help or quit.
+  """
 
-type Command = join(Lane) | board | spoiler | help | quit
+type Command = join(Lane) | preview(Lane) | board | spoiler | help | quit
 
 fn parse_lane(word: Str) -> Lane? {
   number = try word.to_int()
@@ -24,6 +28,7 @@ fn parse_command(line: Str) -> Command? {
     ["spoiler"] => :spoiler
     ["help" | "h" | "?"] => :help
     ["quit" | "q"] => :quit
+    ["try" | "t", word] => :preview(try parse_lane(word))
     [word] => :join(try parse_lane(word))
     else => none
   }
@@ -76,8 +81,11 @@ pub fn Session.prompt(self) -> Text {
 pub fn Session.respond(edit self, line: Str) -> List<Text> {
   command = parse_command(line) else return ["Unexpected item in the typing area.", commands]
   match command {
-    :join(lane) if not @visit.game.allows(lane) => ["You're in lane {lane + 1}. You have to move."]
+    :join(lane) | :preview(lane) if not @visit.game.allows(lane) => [
+      "You're in lane {lane + 1}. You have to move.",
+    ]
     :join(lane) => play_round(edit @visit, lane, @level)
+    :preview(lane) => preview(@visit.game, lane)
     :board => board.draw(@visit.game)
     :spoiler => [
       "From the start, these lanes win: {@winning_lanes.map(lane => "{lane + 1}").join(" ")}",
@@ -88,6 +96,15 @@ pub fn Session.respond(edit self, line: Str) -> List<Text> {
       []
     }
   }
+}
+
+// Shows the store as Maureen would find it after this move.
+fn preview(game: Game, lane: Lane) -> List<Text> {
+  proved require game.allows(lane)
+
+  var lines: List<Text> = ["You picture yourself in lane {lane + 1}, before Maureen's move.", ""]
+  lines += board.draw(game.after(lane)).map(line => "? {line}".trim_end())
+  lines + ["", "You haven't actually moved."]
 }
 
 // Plays your move, and then Maureen's unless yours ends the game.

@@ -10,7 +10,21 @@ test "a move gets Maureen's reply, and the prompt leaves out your lane" {
 test "staying put, a mistake or a question doesn't cost a turn" {
   var session = Session(:regular, 1)
   before = session.visit.game
-  line = each("1", "0", "6", "-9223372036854775808", "", "2 3", "lemon", "BOARD", "spoiler", "help")
+  line = each(
+    "1",
+    "0",
+    "6",
+    "-9223372036854775808",
+    "",
+    "2 3",
+    "lemon",
+    "try 1",
+    "try 2",
+    "try",
+    "BOARD",
+    "spoiler",
+    "help",
+  )
   expect not session.respond(line).is_empty()
   expect session.visit.game == before and not session.is_over()
 }
@@ -42,4 +56,14 @@ test "the spoiler wins the game" {
 
   expect session.visit.game.outcome()?.winner == :you
   expect not session.farewell().any(line => line.contains("try again"))
+}
+
+test "try shows what a move would do, manager and all" {
+  var session = Session(:distracted, 1)
+  lines = session.respond("try 5")
+  expect lines[2].starts_with("? 8:31 pm")
+  expect lines[4]
+    == "? [1]===========  [2]===========  [3]===========  [4]===========  [5] STOPPED =="
+  sent_first = session.visit.game.checkout.queues[4][3].relative
+  expect lines.any(line => line.starts_with("? {sent_first.title}"))
 }
