@@ -37,7 +37,7 @@ const careful_player = Planner { moves_ahead: 8, measure: :waits }
 
 table careless_player(level: Level) -> Planner {
   :distracted => Planner { moves_ahead: 1, measure: :items }
-  :regular    => Planner { moves_ahead: 1, measure: :waits }
+  :attentive  => Planner { moves_ahead: 1, measure: :waits }
   :retired    => Planner { moves_ahead: 2, measure: :waits }
 }
 

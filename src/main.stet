@@ -6,8 +6,8 @@ import ./session { Session }
 
 // Get your household through the checkouts before Maureen does. Any lane you stand in stops.
 data Options {
-  level: Level = :regular,  // how hard Maureen is to beat, from easiest to hardest
-  seed: u32?,               // play this deal again
+  level: Level = :attentive,  // how hard Maureen is to beat, from easiest to hardest
+  seed: u32?,                 // play this deal again
 }
 
 Options is cli.Cli { level as "--level", seed as "--seed N" }

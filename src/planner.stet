@@ -83,6 +83,6 @@ fn scans_to_clear(queue: [Shopper], side: Side) -> Int {
 // Maureen's levels.
 pub table Level | planner: Planner {
   distracted    | Planner { moves_ahead: 3, measure: :items }
-  regular       | Planner { moves_ahead: 4, measure: :waits }
+  attentive     | Planner { moves_ahead: 4, measure: :waits }
   retired       | Planner { moves_ahead: 8, measure: :waits }
 }

@@ -64,6 +64,6 @@ fn lead(level: Level, rival: Level) -> Int {
 }
 
 test "each level beats the one below it" {
-  expect lead(:regular, :distracted) > 0
-  expect lead(:retired, :regular) > 0
+  expect lead(:attentive, :distracted) > 0
+  expect lead(:retired, :attentive) > 0
 }

@@ -1,5 +1,5 @@
 test "a move gets Maureen's reply, and the prompt leaves out your lane" {
-  var session = Session(:regular, 1)
+  var session = Session(:attentive, 1)
   expect session.prompt() == "Which lane: 2, 3, 4 or 5?"
   lines = session.respond(" 3 ")
   expect lines[0] == "8:30  You join lane 3."
@@ -8,7 +8,7 @@ test "a move gets Maureen's reply, and the prompt leaves out your lane" {
 }
 
 test "staying put, a mistake or a question doesn't cost a turn" {
-  var session = Session(:regular, 1)
+  var session = Session(:attentive, 1)
   before = session.visit.game
   line = each(
     "1",
