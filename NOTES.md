@@ -18,3 +18,18 @@ Each has an answer for now, which the owner may want to change.
    that I can't see.
 4. When one of us joins the other, the back half of that queue goes to the shortest one, reversed.
 5. The first household out wins. Otherwise the game ends at closing, and fewer items left wins.
+
+## Other rules
+- Each household has ten shoppers and 32 items, in the same ten carts. Each queue starts with four.
+- You start in lane 1 and move first. Maureen starts in lane 5.
+- You and Maureen don't count toward a queue's length, and the manager never moves either of you.
+- Either of you may join an empty lane.
+- Maureen uses no chance, so she always answers a position in the same way.
+- A deal is thrown away if a stand-in that looks only a move or two ahead would win it.
+- Every move gets an announcement, and none is heard twice in a game. They don't affect play.
+- A line that isn't a legal move costs no turn. Commands ignore case, and `b`, `h`, `?`, `q` and `t`
+  are short for them.
+- The end of the input is the same as `quit`. The exit code is 0 whoever wins, and 2 for a bad
+  option or input that can't be read.
+- On the receipt, each move is a minute. "Held up by you" adds a minute for each relative who was
+  in your lane during a scan.
