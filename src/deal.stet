@@ -1,5 +1,4 @@
 // Sets up a game.
-import arrays
 import random
 import ./checkout { Checkout, Lane, Queues, lane_count }
 import ./game { Game }
@@ -12,7 +11,8 @@ const queue_length = Relative.all.size / lane_count
 pub fn scatter(edit rng: random.Rng) -> Checkout {
   var shoppers = Relative.all.map(relative => Shopper { relative, items: relative.cart })
   rng.shuffle(edit shoppers)
-  queues: Queues = arrays.filled_by(lane => copy shoppers[lane * queue_length..][..queue_length])
+  var queues: Queues = [[], [], [], [], []]
+  for place, shopper in shoppers { queues[place / queue_length].push(shopper) }
   Checkout(queues, outside: [])
 }
 

@@ -1,6 +1,5 @@
 // Lets a test write a checkout as text: "grandma 2, uncle 1 | | twin 3 | |", front first.
-import arrays
-import ./checkout { Checkout, Lane, Queues, lane_count }
+import ./checkout { Checkout, Lane, Queues }
 import ./game { Game }
 import ./relatives { Items, Relative, Shopper }
 
@@ -18,7 +17,8 @@ fn read_queue(text: Str) -> List<Shopper> {
 // Anyone who isn't named is already outside.
 pub fn checkout_of(text: Str) -> Checkout {
   lanes = text.split('|').map(it => read_queue(it))
-  queues = arrays.from_list<lane_count, List<Shopper>>(lanes) else panic("a test needs five lanes")
+  [a, b, c, d, e] = lanes else panic("a test needs five lanes")
+  queues: Queues = [a, b, c, d, e]
   outside = Relative.all.filter(
     relative => not queues.any(queue => queue.any(it => it.relative == relative))
   )
