@@ -76,6 +76,9 @@ pub fn Game.play(edit self, lane: Lane) -> Transfer? {
   spec mover = (old self).mover()
   spec before = old @checkout.queues
 
+  // Nobody moves once the game is over.
+  claim (old self).outcome() is none
+
   // The mover changes lanes, the other player stays put, and the turn passes.
   claim @lane_of(mover) == lane and lane != (old self).lane_of(mover)
   claim @lane_of(mover.rival) == (old self).lane_of(mover.rival)

@@ -110,7 +110,10 @@ fn preview(game: Game, lane: Lane) -> List<Text> {
 // Plays your move, and then Maureen's unless yours ends the game.
 fn play_round(edit visit: Visit, lane: Lane, level: Level) -> List<Text> {
   proved require visit.game.allows(lane) and visit.game.mover() == :you
-  claim visit.game.mover() == :you or visit.game.outcome() is not none
+  spec started = old visit.game.minutes
+  claim visit.game.lane_of(:you) == lane
+  claim visit.game.minutes == started + 2
+    or (visit.game.minutes == started + 1 and visit.game.outcome() is not none)
 
   var lines = narration.describe_turn(visit.play(lane))
   if visit.game.outcome() is none {
