@@ -29,7 +29,7 @@ pub table Stoppage | reason: Str                                         | entry
   pin              | "while a PIN is narrowed down"                      | "PIN, APPROXIMATE"
   photos           | "for photographs of a grandchild"                   | "GRANDCHILD X 41"
   scale            | "while the scale is weighed"                        | "SCALE, WEIGHED"
-  yogurt           | "because a yogurt has expired during the transaction" | "YOGURT, LATE"
+  yogurt           | "because a yogurt has expired in the meantime"      | "YOGURT, LATE"
   scone            | "to decide whether a scone is a bread"              | "SCONE, STATUS OF"
   bird             | "for a bird"                                        | "BIRD"
   anniversary      | "to mark ten years since it was last this slow"     | "COMMEMORATION"
