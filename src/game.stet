@@ -73,11 +73,9 @@ pub fn Game.allows(self, lane: Lane) -> Bool { lane != @lane_of(@mover()) and @o
 // one was called.
 pub fn Game.play(edit self, lane: Lane) -> Transfer? {
   proved require @allows(lane)
+  proved require @outcome() is none  // Whatever `allows` says, nobody moves after the end.
   spec mover = (old self).mover()
   spec before = old @checkout.queues
-
-  // Nobody moves once the game is over.
-  claim (old self).outcome() is none
 
   // The mover changes lanes, the other player stays put, and the turn passes.
   claim @lane_of(mover) == lane and lane != (old self).lane_of(mover)
