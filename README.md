@@ -45,7 +45,8 @@ The same `--seed` and `--level` give the same deal. The game prints both when it
 - The manager comes just when one of you joins the other, and sends exactly the back half of that
   queue to the shortest other one, reversed.
 - The game ends just when a household is out or the store closes. The first household out wins, and
-  at closing the one with fewer items does. Counting those items is only tested.
+  at closing the one with fewer items does. That count is of every item in the household's queued
+  carts. It's zero just when the household is out, and no move raises it.
 
 ## What's only tested
 - Whole games agree with a separate, plain model of the rules.

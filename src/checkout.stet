@@ -37,7 +37,18 @@ pub fn Checkout.new(take queues: Queues, take outside: List<Relative>) -> Checko
   Checkout { queues, outside }
 }
 
+// What's in the carts of this household's shoppers.
+pub spec fn items_in(shoppers: [Shopper], side: Side) -> Int {
+  shoppers.filter(it => it.relative.side == side).sum(it => Int(it.items))
+}
+
+pub spec fn items_queued(queues: Queues, side: Side) -> Int {
+  queues.sum(queue => items_in(queue, side))
+}
+
 pub fn Checkout.items_left(self, side: Side) -> Int {
+  claim result == items_queued(@queues, side)
+
   @queues.sum(queue => queue.sum(it => if it.relative.side == side { Int(it.items) } else { 0 }))
 }
 
@@ -49,10 +60,31 @@ pub fn Checkout.is_out(self, side: Side) -> Bool {
   @queues.all(queue => queue.all(it => it.relative.side != side))
 }
 
+// No cart is overlooked in the count, and nobody outside is in it.
+pub proof fn out_means_no_items(checkout: Checkout, side: Side) {
+  claim checkout.is_out(side) == (checkout.items_left(side) == 0)
+
+  prove every lane: Lane {
+    queue = checkout.queues[lane]
+    items_in(queue, side) >= 0
+      and (items_in(queue, side) == 0) == every it in queue { it.relative.side != side }
+  } by {
+    items_in_bounds(checkout.queues[lane], side)
+  }
+}
+
+proof fn items_in_bounds(queue: [Shopper], side: Side) {
+  claim items_in(queue, side) >= 0
+  claim (items_in(queue, side) == 0) == every it in queue { it.relative.side != side }
+}
+
 // Scans one item of whoever is at this lane's register. They go outside if it was their last.
 fn Checkout.scan_lane(edit self, lane: Lane) {
   claim has_advanced(old @queues[lane], @queues[lane])
   claim every other: Lane { other == lane or @queues[other] == old @queues[other] }
+  claim every side: Side {
+    items_queued(@queues, side) <= items_queued(old @queues, side)
+  }
 
   front = @queues[lane].first() else return
   if front.items > 1 {
@@ -70,6 +102,10 @@ pub fn Checkout.scan_all_but(edit self, stopped: Lane, also_stopped: Lane) {
     } else {
       has_advanced(old @queues[lane], @queues[lane])
     }
+  }
+
+  claim every side: Side {
+    items_queued(@queues, side) <= items_queued(old @queues, side)
   }
 
   for lane in 0..lane_count {
@@ -116,6 +152,11 @@ pub fn Checkout.call_manager(edit self, from: Lane) -> Transfer {
   }
 
   claim result.relatives == back_half(old @queues[from]).reversed().map(it => it.relative)
+
+  // Being moved never costs a household an item, or saves it one.
+  claim every side: Side {
+    items_queued(@queues, side) == items_queued(old @queues, side)
+  }
 
   to = @shortest_besides(from)
   size = @queues[from].size

@@ -1,7 +1,7 @@
 // The rules of a turn, and of the end. Both players move through `Game.play`, and nothing else
 // changes a game.
 import ./checkout { Checkout, Lane, Transfer, lane_count }
-import ./checkout { after_manager, has_advanced, is_shortest_besides }
+import ./checkout { after_manager, has_advanced, is_shortest_besides, items_queued }
 import ./relatives { Side }
 
 // Each move takes a minute, so this is 15 turns each.
@@ -103,6 +103,11 @@ pub fn Game.play(edit self, lane: Lane) -> Transfer? {
   // register, with the same items.
   claim every side: Side {
     @checkout.queues[@lane_of(side)].first() == before[@lane_of(side)].first()
+  }
+
+  // No move adds to a household's items.
+  claim every side: Side {
+    items_queued(@checkout.queues, side) <= items_queued(before, side)
   }
 
   match @mover() {
