@@ -22,6 +22,9 @@ pub type Ending = out | closing
 pub data Outcome { ending: Ending, winner: Side? }
 
 pub fn Game.new(take checkout: Checkout) -> Game {
+  claim result.checkout == old checkout and result.minutes == 0
+  claim result.mover() == :you and result.lane_of(:you) == 0 and result.lane_of(:maureen) == 4
+
   Game { checkout, your_lane: 0, maureens_lane: lane_count - 1, minutes: 0 }
 }
 
@@ -67,37 +70,67 @@ fn Game.leader(self) -> Side? {
 }
 
 // Whether whoever has the turn may join this lane.
-pub fn Game.allows(self, lane: Lane) -> Bool { lane != @lane_of(@mover()) and @outcome() is none }
+pub fn Game.allows(self, lane: Lane) -> Bool {
+  claim result == (@outcome() is none and @lane_of(@mover()) != lane)
+
+  lane != @lane_of(@mover()) and @outcome() is none
+}
+
+// The rules of one move, by either player. Every function that makes a move claims this.
+pub spec fn is_move(before: Game, lane: Lane, after: Game) -> Bool {
+  opaque
+  before.outcome() is none
+    and changes_lanes(before, lane, after)
+    and if after.your_lane == after.maureens_lane {
+      any to: Lane {
+        is_shortest_besides(before.checkout.queues, lane, to) and scans(before, lane, to, after)
+      }
+    } else {
+      scans(before, lane, none, after)
+    }
+}
+
+// The mover changes lanes, the other player stays put, and the turn passes.
+spec fn changes_lanes(before: Game, lane: Lane, after: Game) -> Bool {
+  mover = before.mover()
+  after.lane_of(mover) == lane
+    and before.lane_of(mover) != lane
+    and after.lane_of(mover.rival) == before.lane_of(mover.rival)
+    and after.mover() == mover.rival
+    and after.minutes == before.minutes + 1
+}
+
+// Every lane without either player scans, once any manager has sent people to `sent_to`.
+spec fn scans(before: Game, joined: Lane, sent_to: Lane?, after: Game) -> Bool {
+  every lane: Lane {
+    waiting = if sent_to is some(to) {
+      after_manager(before.checkout.queues, joined, to, lane)
+    } else {
+      before.checkout.queues[lane][..]
+    }
+
+    if lane == after.your_lane or lane == after.maureens_lane {
+      after.checkout.queues[lane] == waiting
+    } else {
+      has_advanced(waiting, after.checkout.queues[lane])
+    }
+  }
+}
 
 // Whoever has the turn joins this lane, and then the others scan. Returns what the manager did, if
 // one was called.
 pub fn Game.play(edit self, lane: Lane) -> Transfer? {
   proved require @allows(lane)
   proved require @outcome() is none  // Whatever `allows` says, nobody moves after the end.
-  spec mover = (old self).mover()
   spec before = old @checkout.queues
 
-  // The mover changes lanes, the other player stays put, and the turn passes.
-  claim @lane_of(mover) == lane and lane != (old self).lane_of(mover)
-  claim @lane_of(mover.rival) == (old self).lane_of(mover.rival)
-  claim @mover() == mover.rival and @minutes == old @minutes + 1
+  claim changes_lanes(old self, lane, self)
 
   // The manager comes just when the two meet. Then every lane without either of them scans.
   claim (result is not none) == (@your_lane == @maureens_lane)
   claim if result is some(transfer) { is_shortest_besides(before, lane, transfer.to) }
-  claim every each_lane: Lane {
-    waiting = if result is some(transfer) {
-      after_manager(before, lane, transfer.to, each_lane)
-    } else {
-      before[each_lane][..]
-    }
-
-    if each_lane == @your_lane or each_lane == @maureens_lane {
-      @checkout.queues[each_lane] == waiting
-    } else {
-      has_advanced(waiting, @checkout.queues[each_lane])
-    }
-  }
+  claim scans(old self, lane, result?.to, self)
+  claim is_move(old self, lane, self)
 
   // However the rest works out, a cursed lane never advances: the same shopper is at its
   // register, with the same items.
@@ -129,8 +162,19 @@ pub fn Game.play(edit self, lane: Lane) -> Transfer? {
 // The game as it would be after this move.
 pub fn Game.after(self, lane: Lane) -> Game {
   proved require @allows(lane)
+  claim is_move(self, lane, result)
 
   var next = self
   _ = next.play(lane)
   next
+}
+
+// The rules leave nothing open, so a move that's only imagined comes out as the real one does.
+pub proof fn a_move_has_one_result(before: Game, lane: Lane, one: Game, other: Game) {
+  require is_move(before, lane, one), is_move(before, lane, other)
+  claim one.minutes == other.minutes
+  claim every side: Side { one.lane_of(side) == other.lane_of(side) }
+  claim every each_lane: Lane {
+    one.checkout.queues[each_lane] == other.checkout.queues[each_lane]
+  }
 }

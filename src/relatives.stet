@@ -5,6 +5,8 @@ pub table Side | owner: Str | rival: Side {
   maureen      | "her"      | :you
 }
 
+claim every side: Side { side.rival != side }
+
 pub const largest_cart = 5
 
 // A shopper who has no items left has gone, so no cart in a queue is empty.
