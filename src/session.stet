@@ -3,7 +3,7 @@ import random
 import ./board
 import ./checkout { Lane, lane_count }
 import ./deal
-import ./game { Game }
+import ./game { Game, is_move }
 import ./narration
 import ./planner { Level }
 import ./receipt
@@ -18,11 +18,21 @@ const commands = """
 type Command = join(Lane) | preview(Lane) | board | spoiler | help | quit
 
 fn parse_lane(word: Str) -> Lane? {
+  claim every lane: Lane { (result == lane) == (word.to_int() == lane + 1) }
+
   number = try word.to_int()
   if 1 <= number <= lane_count { number - 1 } else { none }
 }
 
+// A line is a move if it has just one word, and that's the number of a lane.
+spec fn is_typed_move(line: Str, lane: Lane) -> Bool {
+  words = line.lower_ascii().word_list()
+  words.size == 1 and parsed_int(words[0]) == lane + 1
+}
+
 fn parse_command(line: Str) -> Command? {
+  claim every lane: Lane { (result == :join(lane)) == is_typed_move(line, lane) }
+
   match line.lower_ascii().words().list() {
     ["board" | "b"] => :board
     ["spoiler"] => :spoiler
@@ -44,7 +54,16 @@ pub type Session {
   // Whenever the player is asked for a move, it's their turn and not Maureen's.
   claim @visit.game.mover() == :you or @visit.game.outcome() is not none
 
+  // Nothing but a round changes the game, and Maureen stays at the level that you chose.
+  claim every method {
+    @level == old @level
+      and (@visit == old @visit
+        or any lane: Lane { is_round(old @visit.game, lane, @level, @visit.game) })
+  }
+
 pub fn Session.new(level: Level, seed: u32) -> Session {
+  claim result.level == level and result.seed == seed and result.visit.game.minutes == 0
+
   var rng = random.new(seed)
   dealt = deal.find(edit rng, level)
   Session {
@@ -58,6 +77,8 @@ pub fn Session.new(level: Level, seed: u32) -> Session {
 pub fn Session.is_over(self) -> Bool { @has_quit or @visit.game.outcome() is not none }
 
 pub fn Session.opening(self) -> List<Text> {
+  claim ends_with_board(result, @visit.game)
+
   maureen = "Maureen is {@level.name}, and thinks {@level.planner.moves_ahead} moves ahead."
   lines: List<Text> = [
     "WHICHEVER LINE YOU JOIN",
@@ -79,6 +100,26 @@ pub fn Session.prompt(self) -> Text {
 }
 
 pub fn Session.respond(edit self, line: Str) -> List<Text> {
+  proved require not @is_over()
+  spec before = old @visit.game
+
+  // Any lane but your own is accepted. The game then changes by your move and Maureen's reply, and
+  // the answer ends with the board as they left it.
+  claim every lane: Lane {
+    if is_typed_move(line, lane) and lane != before.lane_of(:you) {
+      is_round(before, lane, @level, @visit.game) and ends_with_board(result, @visit.game)
+    }
+  }
+
+  // Any other line leaves the game and its story as they were.
+  claim if not any lane: Lane { is_typed_move(line, lane) and lane != before.lane_of(:you) } {
+    @visit == old @visit
+  }
+
+  claim @seed == old @seed and @winning_lanes == old @winning_lanes
+  claim if parse_command(line) == :board { result == board.draw(before) }
+  claim @has_quit == (parse_command(line) == :quit)
+
   command = parse_command(line) else return ["Unexpected item in the typing area.", commands]
   match command {
     :join(lane) | :preview(lane) if not @visit.game.allows(lane) => [
@@ -107,6 +148,24 @@ fn preview(game: Game, lane: Lane) -> List<Text> {
   lines + ["", "You haven't actually moved."]
 }
 
+// Your move, and then the one that Maureen chooses unless yours ended the game, and nothing else.
+spec fn is_round(before: Game, lane: Lane, level: Level, after: Game) -> Bool {
+  opaque
+  if before.mover() != :you or not before.allows(lane) { return false }
+  between = before.after(lane)
+  is_move(before, lane, between)
+    and if between.outcome() is none {
+      is_move(between, level.planner.choose(between), after)
+    } else {
+      after == between
+    }
+}
+
+spec fn ends_with_board(lines: [Text], game: Game) -> Bool {
+  drawn = board.draw(game)
+  lines.size >= drawn.size and lines[lines.size - drawn.size..] == drawn
+}
+
 // Plays your move, and then Maureen's unless yours ends the game.
 fn play_round(edit visit: Visit, lane: Lane, level: Level) -> List<Text> {
   proved require visit.game.allows(lane) and visit.game.mover() == :you
@@ -114,6 +173,8 @@ fn play_round(edit visit: Visit, lane: Lane, level: Level) -> List<Text> {
   claim visit.game.lane_of(:you) == lane
   claim visit.game.minutes == started + 2
     or (visit.game.minutes == started + 1 and visit.game.outcome() is not none)
+  claim is_round(old visit.game, lane, level, visit.game)
+  claim ends_with_board(result, visit.game)
 
   var lines = narration.describe_turn(visit.play(lane))
   if visit.game.outcome() is none {
@@ -125,6 +186,10 @@ fn play_round(edit visit: Visit, lane: Lane, level: Level) -> List<Text> {
 }
 
 pub fn Session.farewell(self) -> List<Text> {
+  claim if @visit.game.outcome() is some(outcome) {
+    result.first() == narration.describe_outcome(outcome)
+  }
+
   verdict = match @visit.game.outcome() {
     some(outcome) => narration.describe_outcome(outcome)
     none => "You put down the lemon and go. Your lane moves."

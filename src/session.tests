@@ -31,8 +31,9 @@ test "staying put, a mistake or a question doesn't cost a turn" {
 
 test "any line plays a whole round or nothing" (line: Text) {
   var session = Session(:distracted, 1)
+  before = session.visit
   _ = session.respond(line)
-  expect session.visit.game.minutes is 0 | 2
+  expect session.visit.game.minutes == 2 or session.visit == before
 }
 
 test "every move is announced, and no announcement is heard twice" (seed: u32) {
@@ -66,4 +67,33 @@ test "try shows what a move would do, manager and all" {
     == "? [1]===========  [2]===========  [3]===========  [4]===========  [5] STOPPED =="
   sent_first = session.visit.game.checkout.queues[4][3].relative
   expect lines.any(line => line.starts_with("? {sent_first.title}"))
+}
+
+test parse_command {
+  "5"      => :join(4)
+  "\t1\r"  => :join(0)
+  "TRY  3" => :preview(2)
+  "t 1"    => :preview(0)
+  "Board"  => :board
+  "b"      => :board
+  "HELP"   => :help
+  "h"      => :help
+  "?"      => :help
+  "Quit"   => :quit
+  "q"      => :quit
+  "try 6"  => none
+  "quit 2" => none
+}
+
+test "try shows the board that the move then makes, all through a game" (seed: u32) {
+  var rng = random.new(seed), session = Session(:distracted, seed)
+  while not session.is_over() {
+    lane = (session.visit.game.lane_of(:you) + 1 + rng.below(4)) % 5
+    var played = copy session.visit.game
+    if not played.allows(lane) { panic("a legal move was refused") }
+    _ = played.play(lane)
+    pictured = session.respond("try {lane + 1}").filter_map(line => line.strip_prefix("?"))
+    expect pictured.map(line => line.trim_prefix(" ")).join("\n") == board.draw(played).join("\n")
+    _ = session.respond("{lane + 1}")
+  }
 }
