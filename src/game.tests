@@ -1,7 +1,7 @@
 import random
 import ./deal
+import ./model { model_of }
 import ./positions { game_of, queues_of }
-import ./relatives { Relative }
 
 test "you have to change lanes, and so does Maureen" {
   lanes: [Lane; 5] = [0, 1, 2, 3, 4]
@@ -45,52 +45,17 @@ test "closing time settles a stalemate by items left" {
   expect stalemate("mom 3, twin 3") == Outcome { ending: :closing, winner: none }
 }
 
-// The spec's rules again, on a different layout: a queue has one entry for each item.
-type Model { lanes: List<List<Relative>>, mover_at: Int = 0, other_at: Int = 4 }
-
-fn model_lanes(game: Game) -> List<List<Relative>> {
-  game.checkout.queues.map(queue => queue.flat_map(it => List.filled(it.items, it.relative)))
-}
-
-fn Model.people(self, lane: Int) -> List<Relative> {
-  var people = copy @lanes[lane]
-  people.dedup()
-  people
-}
-
-fn Model.join(edit self, lane: Int) {
-  if lane == @other_at {
-    others = [0, 1, 2, 3, 4].filter(it => it != lane)
-    shortest = others.sorted_by(it => @people(it).size)[0]
-    people = @people(lane)
-    for person in people.reversed().first_items(people.size / 2) {
-      cart = @lanes[lane].filter(it => it == person)
-      @lanes[lane].retain(it => it != person)
-      @lanes[shortest].append(cart)
-    }
-  }
-
-  for at, edit items in @lanes {
-    if at != lane and at != @other_at and not items.is_empty() { items.remove(0) }
-  }
-
-  @mover_at = @other_at
-  @other_at = lane
-}
-
-fn Model.items(self, side: Side) -> Int { @lanes.sum(items => items.count(it => it.side == side)) }
-
 test "whole games agree with a plain model" (seed: u32) {
   var rng = random.new(seed)
   var game = Game(deal.scatter(edit rng))
-  var model = Model { lanes: model_lanes(game) }, moves = 0
-  while model.items(:you) > 0 and model.items(:maureen) > 0 and moves < 30 {
+  var model = model_of(game)
+  while not model.is_over() {
     lane = (model.mover_at + 1 + rng.below(4)) % 5
     if not game.allows(lane) { panic("a legal move was refused") }
+    imagined = game.after(lane)
     _ = game.play(lane)
     model.join(lane)
-    moves += 1
-    expect model_lanes(game) == model.lanes
+    expect model_of(game) == model and imagined == game
     for side in Side.all { expect game.checkout.items_left(side) == model.items(side) }
   }
 
