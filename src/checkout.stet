@@ -78,6 +78,26 @@ proof fn items_in_bounds(queue: [Shopper], side: Side) {
   claim (items_in(queue, side) == 0) == every it in queue { it.relative.side != side }
 }
 
+// Since nobody is duplicated, no queue has more than everyone in it.
+pub proof fn queues_are_short(checkout: Checkout) {
+  claim every lane: Lane { checkout.queues[lane].size <= Relative.all.size }
+
+  prove every lane: Lane { checkout.queues[lane].size <= Relative.all.size } by {
+    queue = checkout.queues[lane]
+    prove every relative: Relative { times_in(queue, relative) <= 1 }
+    few_if_distinct(queue)
+  }
+}
+
+proof fn few_if_distinct(queue: [Shopper]) {
+  require every relative: Relative { times_in(queue, relative) <= 1 }
+  claim queue.size <= Relative.all.size
+
+  prove queue.all_distinct(it => Int(it.relative))
+
+  pigeonhole_in_range(queue, it => Int(it.relative), 0, Relative.all.size)
+}
+
 // Scans one item of whoever is at this lane's register. They go outside if it was their last.
 fn Checkout.scan_lane(edit self, lane: Lane) {
   claim has_advanced(old @queues[lane], @queues[lane])
