@@ -44,11 +44,11 @@ fn column(game: Game, lane: Lane) -> List<Text> {
 
 pub fn draw(game: Game) -> List<Text> {
   columns = List.filled_by(lane_count, lane => column(game, lane))
-  var lines: List<Text> = [heading(game), ""], row = 0
-  while columns.any(cells => row < cells.size) {
+  var lines: List<Text> = [heading(game), ""]
+  height = columns.map(cells => cells.size).max() else 0
+  for row in 0..height {
     line = columns.map(cells => (cells.get(row) else "").pad_end(column_width)).join("  ")
     lines.push(line.trim_end())
-    row += 1
   }
 
   lines

@@ -1,7 +1,7 @@
 // Sets up a game.
 import random
 import ./checkout { Checkout, Lane, Queues, lane_count }
-import ./game { Game }
+import ./game { Game, closing_time }
 import ./planner { Level, Planner }
 import ./relatives { Relative, Shopper }
 
@@ -19,18 +19,27 @@ pub fn scatter(edit rng: random.Rng) -> Checkout {
 // Maureen always answers a position in the same way, so these lanes beat her every time.
 pub data Deal { game: Game, winning_lanes: List<Lane> }
 
+// About one scattering in seven will do at the hardest level, and more at the others. So all of
+// these fail about once in 10^14 searches, unless a change to the rules has made good deals rare.
+const max_tries = 200
+
+pub type NoDeal {}
+
 // Many scatterings settle the game before it starts. So this tries them until it finds one that a
 // careful player wins and a careless one doesn't, which takes a handful of tries.
-pub fn find(edit rng: random.Rng, level: Level) -> Deal {
-  claim result.game.minutes == 0
+pub fn find(edit rng: random.Rng, level: Level, tries: Int = max_tries) -> Deal {
+  claim terminates
+  claim if succeeds { result.game.minutes == 0 }
 
-  loop {
+  for _ in 0..tries {
     game = Game(scatter(edit rng))
     if rehearse(game, careless_player(level), level) is not none { continue }
     if rehearse(game, careful_player, level) is some(winning_lanes) {
       return Deal { game, winning_lanes }
     }
   }
+
+  fail NoDeal {}
 }
 
 const careful_player = Planner { moves_ahead: 8, measure: :waits }
@@ -45,6 +54,8 @@ table careless_player(level: Level) -> Planner {
 fn rehearse(take start: Game, stand_in: Planner, level: Level) -> List<Lane>? {
   var game = start, lanes = List<Lane>()
   while game.outcome() is none {
+    decreases closing_time - game.minutes
+
     is_yours = game.mover() == :you
     lane = if is_yours { stand_in.choose(game) } else { level.planner.choose(game) }
     if is_yours { lanes.push(lane) }

@@ -11,3 +11,21 @@ test "a deal isn't won by careless play" {
   var rng = random.new(each(0..5))
   expect rehearse(find(edit rng, level).game, careless_player(level), level) is none
 }
+
+test "the search gives up when its tries run out, and never settles for a poor deal" {
+  var found = 0
+  for seed in 0..20 {
+    var rng = random.new(seed)
+    dealt = find(edit rng, :distracted, tries: 1) catch NoDeal(_) { continue }
+    expect rehearse(dealt.game, careless_player(:distracted), :distracted) is none
+    found += 1
+  }
+
+  expect 0 < found < 20
+}
+
+// This fails long before players would meet `max_tries`.
+test "good deals are common at every level" {
+  var rng = random.new(each(5..8))
+  expect find(edit rng, each(Level.all), tries: max_tries / 8) succeeds
+}

@@ -1,6 +1,7 @@
 // Whichever Line You Join: a board game for two cursed shoppers.
 import cli
 import io
+import ./deal
 import ./planner { Level }
 import ./session { Session }
 
@@ -20,7 +21,11 @@ fn print_paragraph(lines: [Text]) {
 
 fn main() -> u8 {
   options = cli.read<Options>("whichever") catch e { return cli.report(e) }
-  var session = Session(options.level, options.seed else u32(Random.below(1_000_000)))
+  seed = options.seed else u32(Random.below(1_000_000))
+  var session = Session(options.level, seed) catch deal.NoDeal(_) {
+    return io.report(1, "whichever: seed {seed} gives no fair deal. Try another.")
+  }
+
   var input = io.stdin()
   print_paragraph(session.opening())
   while not session.is_over() {

@@ -62,7 +62,10 @@ pub type Session {
   }
 
 pub fn Session.new(level: Level, seed: u32) -> Session {
-  claim result.level == level and result.seed == seed and result.visit.game.minutes == 0
+  claim terminates
+  claim if succeeds {
+    result.level == level and result.seed == seed and result.visit.game.minutes == 0
+  }
 
   var rng = random.new(seed)
   dealt = deal.find(edit rng, level)
@@ -101,6 +104,7 @@ pub fn Session.prompt(self) -> Text {
 
 pub fn Session.respond(edit self, line: Str) -> List<Text> {
   proved require not @is_over()
+  claim terminates
   spec before = old @visit.game
 
   // Any lane but your own is accepted. The game then changes by your move and Maureen's reply, and
