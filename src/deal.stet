@@ -7,12 +7,31 @@ import ./relatives { Relative, Shopper }
 
 const queue_length = Relative.all.size / lane_count
 
+// Nobody has a head start.
+pub spec fn is_fresh(checkout: Checkout) -> Bool {
+  checkout.outside.is_empty() and every lane: Lane {
+    checkout.queues[lane].size == 4
+      and every it in checkout.queues[lane] { it.items == it.relative.cart }
+  }
+}
+
 // Scatters everyone through queues of equal length, with full carts.
 pub fn scatter(edit rng: random.Rng) -> Checkout {
+  claim is_fresh(result)
+
   var shoppers = Relative.all.map(relative => Shopper { relative, items: relative.cart })
   rng.shuffle(edit shoppers)
   var queues: Queues = [[], [], [], [], []]
-  for place, shopper in shoppers { queues[place / queue_length].push(shopper) }
+  prove every it in shoppers { it.items == it.relative.cart }
+  for place, shopper in shoppers {
+    invariant every lane: Lane { queues[lane].size == (place - 4 * lane).clamp(0, 4) }
+    invariant every lane: Lane {
+      every it in queues[lane] { it.items == it.relative.cart }
+    }
+
+    queues[place / queue_length].push(shopper)
+  }
+
   Checkout(queues, outside: [])
 }
 
@@ -29,7 +48,8 @@ pub type NoDeal {}
 // careful player wins and a careless one doesn't, which takes a handful of tries.
 pub fn find(edit rng: random.Rng, level: Level, tries: Int = max_tries) -> Deal {
   claim terminates
-  claim if succeeds { result.game.minutes == 0 }
+  claim if succeeds { result.game.minutes == 0 and is_fresh(result.game.checkout) }
+  claim if succeeds { lanes_win(result.game, level, result.winning_lanes) }
 
   for _ in 0..tries {
     game = Game(scatter(edit rng))
@@ -52,15 +72,35 @@ table careless_player(level: Level) -> Planner {
 
 // Plays the game out with a stand-in for you. Returns the lanes that it joined, if it won.
 fn rehearse(take start: Game, stand_in: Planner, level: Level) -> List<Lane>? {
+  claim if result is some(lanes) { lanes_win(old start, level, lanes) }
+
   var game = start, lanes = List<Lane>()
   while game.outcome() is none {
+    invariant after_rounds(old start, level, lanes) == game
     decreases closing_time - game.minutes
 
-    is_yours = game.mover() == :you
-    lane = if is_yours { stand_in.choose(game) } else { level.planner.choose(game) }
-    if is_yours { lanes.push(lane) }
-    _ = game.play(lane)
+    lane = stand_in.choose(game)
+    game = try after_round(game, level, lane)
+    lanes.push(lane)
   }
 
   if game.outcome()?.winner == :you { lanes } else { none }
+}
+
+// The game once you've joined this lane and Maureen has had any reply, or none if you can't move
+// there now.
+pub fn after_round(game: Game, level: Level, lane: Lane) -> Game? {
+  if game.mover() != :you or not game.allows(lane) { return none }
+  between = game.after(lane)
+  if between.outcome() is none { between.after(level.planner.choose(between)) } else { between }
+}
+
+spec fn after_rounds(start: Game, level: Level, lanes: [Lane]) -> Game? {
+  last = lanes.last() else return start
+  after_round(try after_rounds(start, level, lanes[..lanes.size - 1]), level, last)
+}
+
+// You may join each of these lanes in turn, and doing so beats Maureen.
+pub spec fn lanes_win(start: Game, level: Level, lanes: [Lane]) -> Bool {
+  after_rounds(start, level, lanes) is some(end) and end.outcome()?.winner == :you
 }

@@ -164,7 +164,7 @@ pub fn Game.after(self, lane: Lane) -> Game {
   proved require @allows(lane)
   claim is_move(self, lane, result)
 
-  var next = self
+  var next = copy self
   _ = next.play(lane)
   next
 }

@@ -67,6 +67,11 @@ pub fn Session.new(level: Level, seed: u32) -> Session {
     result.level == level and result.seed == seed and result.visit.game.minutes == 0
   }
 
+  claim if succeeds {
+    deal.is_fresh(result.visit.game.checkout)
+      and deal.lanes_win(result.visit.game, level, result.winning_lanes)
+  }
+
   var rng = random.new(seed)
   dealt = deal.find(edit rng, level)
   Session {
@@ -111,7 +116,9 @@ pub fn Session.respond(edit self, line: Str) -> List<Text> {
   // the answer ends with the board as they left it.
   claim every lane: Lane {
     if is_typed_move(line, lane) and lane != before.lane_of(:you) {
-      is_round(before, lane, @level, @visit.game) and ends_with_board(result, @visit.game)
+      is_round(before, lane, @level, @visit.game)
+        and ends_with_board(result, @visit.game)
+        and deal.after_round(before, @level, lane) == @visit.game
     }
   }
 
@@ -179,6 +186,9 @@ fn play_round(edit visit: Visit, lane: Lane, level: Level) -> List<Text> {
     or (visit.game.minutes == started + 1 and visit.game.outcome() is not none)
   claim is_round(old visit.game, lane, level, visit.game)
   claim ends_with_board(result, visit.game)
+
+  // It goes just as it did when the deal was rehearsed, so the spoiler's lanes win here too.
+  claim deal.after_round(old visit.game, level, lane) == visit.game
 
   var lines = narration.describe_turn(visit.play(lane))
   if visit.game.outcome() is none {
