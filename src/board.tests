@@ -1,6 +1,9 @@
 import random
 import ./deal
+import ./model { model_of }
 import ./positions { game_of }
+import ./relatives { Relative }
+import ./screen { read_board }
 
 test "the board shows every cart, and where both players stand" {
   game = game_of("uncle 5, grandma 5 | | daughter 4, stepdad 1, twin 2 | mom 1 |", [])
@@ -14,23 +17,49 @@ test "the board shows every cart, and where both players stand" {
     """
 }
 
+test "both players are drawn when they share a lane" {
+  game = game_of("mom 2 | | twin 2 | | uncle 5, grandma 5, son 3", [4])
+  expect draw(game).join("\n") == """
+    8:31 pm, 14 turns to closing. Items left: yours 6 (o), Maureen's 8 (#).
+
+    [1]===========  [2]===========  [3]===========  [4]===========  [5] STOPPED ==
+    Mom      o      SON      ##     TWIN     #                      UNCLE    #####
+                                                                    Grandma  ooooo
+                                                                      >> you <<
+                                                                    >> MAUREEN <<
+    """
+}
+
 expect clock(0) == "8:30" and clock(29) == "8:59" and clock(30) == "9:00"
 
-test "nothing is hidden: every item is drawn, all through a game" (seed: u32) {
+// The planner's tests show that this model is all that Maureen's choice depends on.
+test "nothing is hidden: the whole position can be read back, all through a game" (seed: u32) {
   var rng = random.new(seed)
   var game = Game(deal.scatter(edit rng))
+  expect read_board(draw(game)) == model_of(game)
   while game.outcome() is none {
     lane = rng.below(lane_count)
-    if game.allows(lane) { game = game.after(lane) }
+    if game.allows(lane) { _ = game.play(lane) }
 
-    lines = draw(game)
-    expect lines.all(line => line.size < 80)
-    for lane_drawn, queue in game.checkout.queues {
-      for place, shopper in queue {
-        cell = lines[3 + place][16 * lane_drawn..]
-        expect cell.starts_with(shopper.relative.title)
-        expect cell[9..].first_bytes(5).trim().size == shopper.items
-      }
-    }
+    expect read_board(draw(game)) == model_of(game)
   }
+}
+
+test "the players are drawn in every pair of lanes, behind the longest queue or none" {
+  everyone = Relative.all.map(it => "{it.name} {it.cart}").join(", ")
+  position = each("{everyone} | | | |", "| | | | {everyone}")
+  (yours, hers): (Lane, Lane) = (each(0..5), each(0..5))
+
+  // Each goes by way of another lane, since neither may stay put.
+  moves: [Lane; 4] = [if yours == 1 { 2 } else { 1 }, if hers == 3 { 2 } else { 3 }, yours, hers]
+  game = game_of(position, moves)
+  seen = read_board(draw(game))
+  expect seen == model_of(game) and seen.mover_at == yours and seen.other_at == hers
+}
+
+test "the board counts down to closing" {
+  cycle: [Lane; 4] = [1, 3, 0, 4]
+  moves = List.filled_by(each(0..=closing_time), minute => cycle[minute % 4])
+  game = game_of("| uncle 5, mother 5, husband 4, mom 2, twin 3 | | |", moves)
+  expect read_board(draw(game)) == model_of(game)
 }

@@ -1,0 +1,56 @@
+// Reads a drawn board back as a player would, and expects every cell in it to make sense.
+import ./model { Model }
+import ./relatives { Relative }
+
+fn cells_in(rows: [Text], lane: Int) -> List<Text> {
+  rows.map(row => copy row.pad_end(80)[16 * lane..16 * lane + 16].trim())
+}
+
+// A cell such as "Grandma  ooo" gives one entry for each item.
+fn read_cart(cell: Str) -> List<Relative> {
+  [title, marks] = cell.words().list() else panic("a cell isn't a shopper: {cell}")
+  relative = Relative.all.first_where(it => it.title == title) else panic("who is {title}?")
+  expect marks == (if relative.side == :you { "o" } else { "#" }).repeat(marks.size)
+  List.filled(marks.size, relative)
+}
+
+pub fn read_board(lines: [Text]) -> Model {
+  expect lines[1] == "" and lines.all(line => line.size < 80)
+  var lanes = List<List<Relative>>(), yours = List<Int>(), hers = List<Int>()
+  for lane in 0..5 {
+    var cells = cells_in(lines[2..], lane)
+    while cells.last() == "" { _ = cells.pop() }
+
+    // The players stand behind the queue.
+    if cells.last() == ">> MAUREEN <<" {
+      hers.push(lane)
+      _ = cells.pop()
+    }
+
+    if cells.last() == ">> you <<" {
+      yours.push(lane)
+      _ = cells.pop()
+    }
+
+    sign = if yours.has(lane) or hers.has(lane) { " STOPPED ==" } else { "===========" }
+    expect cells[0] == "[{lane + 1}]{sign}"
+    lanes.push(cells[1..].flat_map(cell => read_cart(cell)))
+  }
+
+  ([you], [maureen]) = (yours, hers) else panic("each player has to be drawn once")
+  minute = lines[0][2..4].to_int() else panic("the board has no clock")
+  moves = if lines[0].starts_with("9:00") { 30 } else { minute - 30 }
+  (mover_at, other_at) = if moves % 2 == 0 { (you, maureen) } else { (maureen, you) }
+  model = Model { lanes, mover_at, other_at, moves }
+
+  turns = (30 - moves) / 2
+  closing = if model.is_over() {
+    ""
+  } else {
+    ", {turns} turn{if turns == 1 { "" } else { "s" }} to closing"
+  }
+
+  counts = "yours {model.items(:you)} (o), Maureen's {model.items(:maureen)} (#)"
+  expect lines[0][4..] == " pm{closing}. Items left: {counts}."
+  model
+}
