@@ -1,7 +1,7 @@
 // The rules of a turn, and of the end. Both players move through `Game.play`, and nothing else
 // changes a game.
 import ./checkout { Checkout, Lane, Transfer, lane_count }
-import ./checkout { after_manager, has_advanced, is_shortest_besides, items_queued }
+import ./checkout { after_manager, back_half, has_advanced, is_shortest_besides, items_queued }
 import ./relatives { Side }
 
 // Each move takes a minute, so this is 15 turns each.
@@ -129,6 +129,10 @@ pub fn Game.play(edit self, lane: Lane) -> Transfer? {
   // The manager comes just when the two meet. Then every lane without either of them scans.
   claim (result is not none) == (@your_lane == @maureens_lane)
   claim if result is some(transfer) { is_shortest_besides(before, lane, transfer.to) }
+  claim if result is some(transfer) {
+    transfer.relatives == back_half(before[lane]).reversed().map(it => it.relative)
+  }
+
   claim scans(old self, lane, result?.to, self)
   claim is_move(old self, lane, self)
 

@@ -1,5 +1,9 @@
 // These tests run the real main on a simulated machine.
+import random
 import server/scenarios { becomes_true, run_command, start_command }
+import ./model { Model }
+import ./relatives { Relative, Side }
+import ./screen { read_board }
 
 fn with_game(scene: fn()) { scenarios.run(main, autostart: false, scene) }
 
@@ -52,5 +56,80 @@ test "each line is answered as it arrives" with scenarios {
 test "a bad option is refused" with scenarios {
   with_game(() => {
     expect run_command(each("--level asleep", "--seed -1", "--seed 4294967296")).exit_code == 2
+  })
+}
+
+// Follows a printed game on the model, as someone looking over your shoulder would.
+type Onlooker {
+  model: Model,
+  your_lanes: List<Int> = [],
+  held_up: List<Relative> = [],  // There's an entry for each minute in your lane.
+  managers_caused: Int = 0,
+}
+
+// Returns the board whose heading is the first of these lines.
+fn board_at(lines: [Text]) -> Model {
+  height = lines[2..].find_where(line => line.is_empty()) else panic("a board never ends")
+  read_board(lines[..2 + height])
+}
+
+fn is_heading(line: Str) -> Bool { line.contains("Items left:") and not line.starts_with("?") }
+
+fn Onlooker.see_move(edit self, side: Side, lane: Int) {
+  expect not @model.is_over() and lane != @model.mover_at
+  expect (side == :you) == (@model.moves % 2 == 0)
+  if side == :you { @your_lanes.push(lane) }
+  if side == :you and lane == @model.other_at { @managers_caused += 1 }
+  @model.join(lane)
+  @held_up += @model.people(@your_lanes[@your_lanes.size - 1])
+}
+
+fn watch(lines: [Text]) -> Onlooker {
+  start = lines.find_where(line => is_heading(line)) else panic("no board was drawn")
+  var onlooker = Onlooker { model: board_at(lines[start..]) }
+  for at, line in lines {
+    if is_heading(line) { expect board_at(lines[at..]) == onlooker.model }
+    for lane in 0..5 {
+      if line.ends_with("You join lane {lane + 1}.") { onlooker.see_move(:you, lane) }
+      if line.ends_with("Maureen joins lane {lane + 1}.") { onlooker.see_move(:maureen, lane) }
+    }
+  }
+
+  onlooker
+}
+
+fn has_receipt_row(lines: [Text], row: Str) -> Bool {
+  lines.any(line => line.words().list().join(" ") == "| {row} |")
+}
+
+test "a printed game follows the rules, from the first board to the receipt" (seed: u32)
+    with scenarios {
+  var rng = random.new(seed), input = "", legal_lanes: List<Int> = [0]
+  while legal_lanes.size <= 15 {
+    lane = rng.below(5)
+    if lane != legal_lanes.last() { legal_lanes.push(lane) }
+    aside =
+      ["", "try {rng.below(7)}\n", "board\n", "help\n", "spoiler\n", "6\n", "\n"][rng.below(7)]
+    input.add("{aside}{lane + 1}\n")
+  }
+
+  with_game(() => {
+    result = run_command("--seed {seed} --level distracted", input: input)
+    expect result.exit_code == 0 and result.stdout.contains("Maureen is distracted")
+    lines = result.stdout.lines().map(line => copy line)
+    seen = watch(lines)
+    expect seen.model.is_over()
+    expect seen.your_lanes == legal_lanes[1..1 + seen.your_lanes.size]
+
+    lead = seen.model.items(:maureen) - seen.model.items(:you)
+    expect result.stdout.contains("You win") == (lead > 0)
+    expect result.stdout.contains("Maureen wins") == (lead < 0)
+    expect result.stdout.contains("It's a draw") == (lead == 0)
+
+    yours = seen.held_up.count(it => it.side == :you)
+    expect has_receipt_row(lines, "TOTAL WAITING {seen.model.moves} MIN")
+    expect has_receipt_row(lines, "YOUR FAMILY, HELD UP BY YOU {yours} MIN")
+    expect has_receipt_row(lines, "HER FAMILY, HELD UP BY YOU {seen.held_up.size - yours} MIN")
+    expect has_receipt_row(lines, "MANAGERS CAUSED {seen.managers_caused}")
   })
 }

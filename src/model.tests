@@ -16,7 +16,7 @@ pub fn model_of(game: Game) -> Model {
   }
 }
 
-fn Model.people(self, lane: Int) -> List<Relative> {
+pub fn Model.people(self, lane: Int) -> List<Relative> {
   var people = copy @lanes[lane]
   people.dedup()
   people

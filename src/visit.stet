@@ -1,5 +1,5 @@
 // A game, along with the story of how it has gone.
-import ./checkout { Lane, Transfer }
+import ./checkout { Lane, Transfer, back_half, is_shortest_besides }
 import ./game { Game, Minutes, is_move }
 import ./relatives { Relative, Side }
 import ./stoppages { Schedule, Stoppage }
@@ -34,6 +34,12 @@ pub fn Visit.play(edit self, lane: Lane) -> Turn {
     and result.mover == (old @game).mover()
     and result.started == old @game.minutes
   claim (result.transfer is not none) == (lane == (old @game).lane_of(result.mover.rival))
+  claim if result.transfer is some(transfer) {
+    is_shortest_besides(old @game.checkout.queues, lane, transfer.to)
+      and transfer.relatives
+        == back_half(old @game.checkout.queues[lane]).reversed().map(it => it.relative)
+  }
+
   claim result.in_your_lane == @game.checkout.queues[@game.lane_of(:you)].map(it => it.relative)
   claim @game.checkout.outside == old @game.checkout.outside + result.went_outside
 
