@@ -68,14 +68,7 @@ pub proof fn out_means_no_items(checkout: Checkout, side: Side) {
     queue = checkout.queues[lane]
     items_in(queue, side) >= 0
       and (items_in(queue, side) == 0) == every it in queue { it.relative.side != side }
-  } by {
-    items_in_bounds(checkout.queues[lane], side)
   }
-}
-
-proof fn items_in_bounds(queue: [Shopper], side: Side) {
-  claim items_in(queue, side) >= 0
-  claim (items_in(queue, side) == 0) == every it in queue { it.relative.side != side }
 }
 
 // Since nobody is duplicated, no queue has more than everyone in it.
@@ -84,7 +77,6 @@ pub proof fn queues_are_short(checkout: Checkout) {
 
   prove every lane: Lane { checkout.queues[lane].size <= Relative.all.size } by {
     queue = checkout.queues[lane]
-    prove every relative: Relative { times_in(queue, relative) <= 1 }
     few_if_distinct(queue)
   }
 }
@@ -92,8 +84,6 @@ pub proof fn queues_are_short(checkout: Checkout) {
 proof fn few_if_distinct(queue: [Shopper]) {
   require every relative: Relative { times_in(queue, relative) <= 1 }
   claim queue.size <= Relative.all.size
-
-  prove queue.all_distinct(it => Int(it.relative))
 
   pigeonhole_in_range(queue, it => Int(it.relative), 0, Relative.all.size)
 }

@@ -22,7 +22,6 @@ pub fn scatter(edit rng: random.Rng) -> Checkout {
   var shoppers = Relative.all.map(relative => Shopper { relative, items: relative.cart })
   rng.shuffle(edit shoppers)
   var queues: Queues = [[], [], [], [], []]
-  prove every it in shoppers { it.items == it.relative.cart }
   for place, shopper in shoppers {
     invariant every lane: Lane { queues[lane].size == (place - 4 * lane).clamp(0, 4) }
     invariant every lane: Lane {

@@ -35,8 +35,6 @@ pub fn Planner.choose(self, game: Game) -> Lane {
 
   var best: Lane = if game.allows(0) { 0 } else { 1 }, best_score = -unbounded
   for lane in 0..lane_count {
-    invariant game.allows(best)
-    invariant -unbounded <= best_score <= win
     invariant best_score == -unbounded
       or (best < lane and best_score == move_worth(@measure, game, best, @moves_ahead))
     invariant every earlier in 0..lane {
@@ -83,17 +81,12 @@ fn Planner.score(self, game: Game, moves_ahead: Int, floor: Int, ceiling: Int) -
   var best = floor
   for lane in 0..lane_count {
     invariant best < ceiling and best == max(floor, best_worth(@measure, game, lane, moves_ahead))
-    invariant best <= max(floor, win)
-    invariant every earlier in 0..lane {
-      if game.allows(earlier) { best >= min(ceiling, -win) }
-    }
 
     next = successor(game, lane) else continue
     best = max(best, -@score(next, moves_ahead - 1, -ceiling, -best))
     if best >= ceiling { break }
   }
 
-  prove game.allows(0) or game.allows(1)
   best
 }
 

@@ -192,15 +192,13 @@ fn play_round(edit visit: Visit, lane: Lane, level: Level) -> List<Text> {
 
   var lines = narration.describe_turn(visit.play(lane))
 
-  // Without these steps, the proof of the round needs a long search.
+  // Without this step, the proof of the round needs a long search.
   spec between = visit.game
   prove between == (old visit.game).after(lane) and is_move(old visit.game, lane, between)
   if visit.game.outcome() is none {
     lines += narration.describe_turn(visit.play(level.planner.choose(visit.game)))
-    prove is_move(between, level.planner.choose(between), visit.game)
   }
 
-  prove is_round(old visit.game, lane, level, visit.game)
   lines.push("")
   lines + board.draw(visit.game)
 }
