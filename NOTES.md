@@ -26,7 +26,7 @@ Each has an answer for now, which the owner may want to change.
 - Either of you may join an empty lane.
 - Maureen uses no chance, so she always answers a position in the same way.
 - A deal is thrown away if a stand-in that looks only a move or two ahead would win it.
-- The search for a deal stops after 200 tries. The program then says so, and exits with 1.
+- If 200 tries find no deal to keep, the program says so, and exits with 1.
 - Every move gets an announcement, and none is heard twice in a game. They don't affect play.
 - A line that isn't a legal move costs no turn. Commands ignore case, and `b`, `h`, `?`, `q` and `t`
   are short for them.

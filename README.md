@@ -47,11 +47,31 @@ The same `--seed` and `--level` give the same deal. The game prints both when it
 - The game ends just when a household is out or the store closes. The first household out wins, and
   at closing the one with fewer items does. That count is of every item in the household's queued
   carts. It's zero just when the household is out, and no move raises it.
+- Typing the number of any lane but your own plays your move, then Maureen's at her level unless
+  yours ended the game, and nothing else. The answer ends with the board for that position. Any
+  other line leaves the game as it was.
+- The moves that `try` and Maureen imagine follow the same rules, and come out as the real ones do.
+- At every level, Maureen picks the lane that a search of every line, to her depth, would pick.
+- Every deal starts with four shoppers in each queue, all with full carts.
+- The search for a deal always ends, and so does the answer to each line.
+
+The proofs run from a typed line to the lines that answer it. They don't cover reading and printing
+those, or what the text of a board says. Those about a result are for calls that return, so they
+don't rule out a crash.
+
+## What's checked at run time
+Each deal is played through to a win before it's offered, and is thrown away if that fails. It's
+proved that no deal skips this, and that the lanes which won there also win in the real game.
 
 ## What's only tested
-- Whole games agree with a separate, plain model of the rules.
-- The board shows every shopper and item, and the announcements, verdict and receipt say what
-  happened.
-- Maureen's search picks the same lane as one that tries every line, up to four moves ahead, and
-  each level beats the one below it. She's given only the position that the board shows.
-- The spoiler wins. Each deal is also played through to a win at run time, before it's offered.
+- The whole position can be read back from the board: every shopper and item, both players' marks,
+  the STOPPED signs, the clock and the counts. `try` draws the position that its move makes.
+- Maureen needs nothing that the board doesn't show. A separate search, given only that, picks the
+  same lane as hers up to four moves ahead. Each level beats the one below it.
+- Whole games, as the program prints them, agree with a separate, plain model of the rules. So do
+  their verdicts, and the totals on their receipts.
+- The announcements and the rest of the receipt say what happened, and `spoiler` prints the lanes
+  that win.
+- The two households have the same carts, and careless play doesn't win a deal.
+- The search finds a deal well within its 200 tries. No known seed runs out, so the message for that
+  is neither proved nor tested.
