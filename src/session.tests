@@ -97,3 +97,12 @@ test "try shows the board that the move then makes, all through a game" (seed: u
     _ = session.respond("{lane + 1}")
   }
 }
+
+test "try doesn't promise Maureen a move after the one that wins" {
+  var session = Session(:attentive, 0)
+  for lane in "2 1 2 5 2 3 4 2 3 2".words() { _ = session.respond(lane) }
+
+  lines = session.respond("try 3")
+  expect lines[2] == "? 8:51 pm. Items left: yours 0 (o), Maureen's 6 (#)."
+  expect lines[0] == "You picture yourself in lane 3, which would end the game."
+}
