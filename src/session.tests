@@ -106,3 +106,19 @@ test "try doesn't promise Maureen a move after the one that wins" {
   expect lines[2] == "? 8:51 pm. Items left: yours 0 (o), Maureen's 6 (#)."
   expect lines[0] == "You picture yourself in lane 3, which would end the game."
 }
+
+test "what try says comes next is what does, for every lane all through a game" (seed: u32) {
+  var rng = random.new(seed), session = Session(:distracted, seed)
+  while not session.is_over() {
+    lanes = [1, 2, 3, 4, 5].filter(lane => lane != session.visit.game.lane_of(:you) + 1)
+    for lane in lanes {
+      var played = copy session
+      words = played.respond("try {lane}")[0]
+      does_she_reply = played.respond("{lane}").any(line => line.contains("Maureen joins"))
+      expect words.contains("before Maureen's move") == does_she_reply
+      expect words.contains("end the game") == (played.is_over() and not does_she_reply)
+    }
+
+    _ = session.respond("{lanes[rng.below(4)]}")
+  }
+}
