@@ -150,12 +150,19 @@ pub fn Session.respond(edit self, line: Str) -> List<Text> {
   }
 }
 
-// Shows the store as Maureen would find it after this move.
+// Shows the store as this move would leave it.
 fn preview(game: Game, lane: Lane) -> List<Text> {
   proved require game.allows(lane)
 
-  var lines: List<Text> = ["You picture yourself in lane {lane + 1}, before Maureen's move.", ""]
-  lines += board.draw(game.after(lane)).map(line => "? {line}".trim_end())
+  pictured = game.after(lane)
+  sequel = if pictured.outcome() is none {
+    "before Maureen's move"
+  } else {
+    "which would end the game"
+  }
+
+  var lines: List<Text> = ["You picture yourself in lane {lane + 1}, {sequel}.", ""]
+  lines += board.draw(pictured).map(line => "? {line}".trim_end())
   lines + ["", "You haven't actually moved."]
 }
 
