@@ -18,6 +18,18 @@ test "a seed gives the same game each time" with scenarios {
   })
 }
 
+test "the deal and level that a game prints play it again" with scenarios {
+  (level, moves_ahead) = each(("distracted", 3), ("attentive", 4), ("retired", 8))
+  with_game(() => {
+    first = run_command("--level {level}")
+    (_, some(options)) = first.stdout.cut_text("To try again, use ") else panic("there's no offer")
+    ["--level", _, "--seed", seed] = options.words().list() else panic("odd options: {options}")
+    expect first.stdout.lines()
+      .has("This is deal {seed}. Maureen is {level}, and thinks {moves_ahead} moves ahead.")
+    expect run_command(options.trim()) == first
+  })
+}
+
 // A few deals happen to suit this pacing, so she can't win them all.
 test "Maureen usually beats someone who just paces about" (level: Level) with scenarios {
   with_game(() => {
