@@ -50,14 +50,15 @@ The same `--seed` and `--level` give the same deal. The game prints both when it
 - Typing the number of any lane but your own plays your move, then Maureen's at her level unless
   yours ended the game, and nothing else. The answer ends with the board for that position. Any
   other line leaves the game as it was.
-- The moves that `try` and Maureen imagine follow the same rules, and come out as the real ones do.
+- An imagined move follows the same rules, and comes out as the real one does. That `try` shows
+  you the move you asked for is only tested.
 - At every level, Maureen picks the lane that a search of every line, to her depth, would pick.
 - Every deal starts with four shoppers in each queue, all with full carts.
 - The search for a deal always ends, and so does the answer to each line.
 
-The proofs run from a typed line to the lines that answer it. They don't cover reading and printing
-those, or what the text of a board says. Those about a result are for calls that return, so they
-don't rule out a crash.
+The proofs run from a typed line to the position that it leads to. They don't cover reading and
+printing, what any text says, or that the program keeps asking for moves until the game ends or you
+quit. Nor do they rule out a crash.
 
 ## What's checked at run time
 Each deal is played through to a win before it's offered, and is thrown away if that fails. It's
@@ -65,13 +66,17 @@ proved that no deal skips this, and that the lanes which won there also win in t
 
 ## What's only tested
 - The whole position can be read back from the board: every shopper and item, both players' marks,
-  the STOPPED signs, the clock and the counts. `try` draws the position that its move makes.
+  the STOPPED signs, the clock and the counts. `try` draws the position that its move makes, and
+  says whether Maureen would get a reply.
 - Maureen needs nothing that the board doesn't show. A separate search, given only that, picks the
   same lane as hers up to four moves ahead. Each level beats the one below it.
 - Whole games, as the program prints them, agree with a separate, plain model of the rules. So do
   their verdicts, and the totals on their receipts.
 - The announcements and the rest of the receipt say what happened, and `spoiler` prints the lanes
   that win.
-- The two households have the same carts, and careless play doesn't win a deal.
+- The deal and level that a game prints play it again.
+- The two households have the same carts.
+- One short-sighted stand-in for each level doesn't win its deals. Other careless play sometimes
+  does (see NOTES.md).
 - The search finds a deal well within its 200 tries. No known seed runs out, so the message for that
   is neither proved nor tested.
