@@ -1,18 +1,7 @@
 # Notes
 
 ## Open questions about the spec
-Each has an answer for now, which the owner may want to change.
-
-- **What is the back half of an odd queue?** The smaller half, so whoever is at the register stays.
-- **Which queue is the shortest?** The one with the fewest shoppers, among the other four. A tie
-  goes to the lowest number.
-- **Does the manager come before the scan?** Yes, so someone sent to an empty lane is scanned at once.
-- **Can Maureen call the manager?** Yes, by joining your lane, since she plays by your rules.
-- **What if both households finish on one scan, or have as many items left at closing?** It's a draw.
-- **When is closing time?** After 15 turns each. Most games take about 11.
-- **Should careless play ever win?** It can. Pacing between lanes 2 and 3 wins about one deal in six
-  at `distracted`, and one in forty at the other levels. Throwing away more deals would make that
-  rarer, and would change which deal a seed gives.
+- **What should `--moves` do without `--seed`?** For now it plays those lanes on a new, random deal.
 
 ## Rules that must always hold
 1. The lane I stand in never advances, and nor does Maureen's. Every other lane scans one item.
@@ -21,22 +10,55 @@ Each has an answer for now, which the owner may want to change.
    that I can't see.
 4. When one of us joins the other, the back half of that queue goes to the shortest one, reversed.
 5. The first household out wins. Otherwise the game ends at closing, and fewer items left wins.
+6. However I got here, by typing, undoing, asking for hints or `--moves`, the game is exactly as if
+   I had typed only the moves that stand, apart from the receipt's MOVES RETURNED and HINTS.
+7. A hint keeps its promise. If it says I can win in N turns and I keep following hints, I win
+   within N. If it says draw, I don't lose.
 
 ## Other rules
+### The game
 - Each household has ten shoppers and 32 items, in the same ten carts. Each queue starts with four.
 - You start in lane 1 and move first. Maureen starts in lane 5.
 - You and Maureen don't count toward a queue's length, and the manager never moves either of you.
 - Either of you may join an empty lane.
+- The back half of an odd queue is the smaller half, so whoever is at the register stays.
+- The shortest queue has the fewest shoppers among the other four. A tie goes to the lowest number.
+- It's a draw if both households finish on one scan, or have as many items left at closing.
 - Maureen uses no chance, so she always answers a position in the same way.
 - A deal is thrown away if its level's stand-in would win it. That looks one move ahead, or two at
   `retired`, and judges a position as Maureen does at that level.
+- Careless play may sometimes win. Pacing between lanes 2 and 3 wins about one deal in six at
+  `distracted`, and one in forty at the other levels.
 - If 200 tries find no deal to keep, the program says so, and exits with 1.
-- Every move gets an announcement, and none is heard twice in a game. They don't affect play.
+- Each minute has an announcement of its own, and gets the same one if it's played again. They don't
+  affect play.
 - "Turns to closing" counts your own. So `try` on your last turn shows 0, though Maureen has one.
-- A line that isn't a legal move costs no turn. Commands ignore case, and `b`, `h`, `?`, `q` and `t`
-  are short for them.
+
+### Commands
+- A line that isn't a legal move costs no turn. Commands ignore case. `b`, `q`, `t` and `u` are short
+  for them, and `h` and `?` mean `help`.
+- `undo N` takes back N of your moves, from 1 to 15, with Maureen's replies. Any other N is an
+  unexpected item, and asking for more than you've made changes nothing.
+- A hint pictures joining each lane and finishing the game, with Maureen at her level and you
+  choosing as a retired Maureen would. It names the win that takes fewest of your turns, counting
+  this one, and then the lowest lane. With no win, it names the lowest lane that draws.
+- A hint that sees no win also gives the last win in sight, and the `undo` that goes back to it.
+  That's the latest earlier turn at which a hint would have promised a win, with its lane.
+- `--moves` starts with those lanes joined and answered, and `undo` can take them back. The opening
+  says "You've been here since 8:30." and shows only the latest board. An empty list is the same as
+  none.
+- `--moves` is refused for a character that isn't 1 to 5, a lane you're already in, or a move after
+  the end. The error names the first, as in "move 2", and nothing goes to standard output.
+- No answer takes over about two seconds.
+
+### The end
 - The end of the input is the same as `quit`. The exit code is 0 whoever wins, and 2 for a bad
   option or input that can't be read.
-- On the receipt, each move is a minute. "Held up by you" adds a minute for each relative who was
-  in your lane during a scan. "Managers caused" counts only the times that you joined Maureen.
+- The receipt covers only the moves that stand, including those from `--moves`. Each is a minute.
+  "Held up by you" adds a minute for each relative who was in your lane during a scan. "Managers
+  caused" counts only the times that you joined Maureen.
+- "Moves returned" (your moves taken back) and "Hints" (times asked) appear only above zero. They
+  count this run only, and `undo` lowers neither.
+- An unfinished game with any moves standing ends with the options that carry it on. A loss or a
+  draw ends with the last win in sight and, unless that was at 8:30, the options that go back to it.
 - Ctrl-C ends the program at once, with no receipt.
