@@ -43,7 +43,7 @@ fn managers_called(turns: [Turn]) -> Int {
   turns.count(turn => turn.mover == :you and turn.transfer is not none)
 }
 
-pub fn print(visit: Visit) -> List<Text> {
+pub fn print(visit: Visit, moves_returned: Int = 0) -> List<Text> {
   rule = "-".repeat(width)
   var rows: List<Text> = [
     unicode.center("KWIK-WAIT FOODS", width),
@@ -53,8 +53,9 @@ pub fn print(visit: Visit) -> List<Text> {
   rows += waiting_rows(visit)
   rows += [row("TOTAL WAITING", in_minutes(visit.game.minutes)), rule]
   for side in Side.all { rows += household_rows(visit, side) }
+  rows.push(row("MANAGERS CAUSED", "{managers_called(visit.turns)}"))
+  if moves_returned > 0 { rows.push(row("MOVES RETURNED", "{moves_returned}")) }
   rows += [
-    row("MANAGERS CAUSED", "{managers_called(visit.turns)}"),
     rule,
     row("1 LEMON", "NOT SCANNED"),
     row("AMOUNT DUE", "0.00"),

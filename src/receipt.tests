@@ -47,3 +47,11 @@ test "someone who leaves at once has waited for nothing" {
 test "every entry fits on the paper" {
   expect row("8:30 LANE 1 {each(Stoppage.all).entry}", "2 MIN").size == width
 }
+
+test "moves that were taken back go under the managers" {
+  lines = print(visit_of("mom 4 | uncle 5 | | |", []), moves_returned: 3)
+  expect lines[8..10] == [
+    "  | MANAGERS CAUSED                          0 |",
+    "  | MOVES RETURNED                           3 |",
+  ]
+}

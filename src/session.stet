@@ -3,7 +3,7 @@ import random
 import ./board
 import ./checkout { Lane, lane_count }
 import ./deal
-import ./game { Game, is_move }
+import ./game { Game, closing_time, is_move }
 import ./narration
 import ./planner { Level }
 import ./receipt
@@ -12,10 +12,13 @@ import ./visit { Visit }
 
 const commands = """
   Type a lane's number to join it, or "try 3" to see what lane 3 would do.
-  You can also type board, spoiler, help or quit.
+  You can also type undo, board, spoiler, help or quit.
   """
 
-type Command = join(Lane) | preview(Lane) | board | spoiler | help | quit
+// How many of your moves to take back. A whole game has no more than this.
+type UndoCount = Int where 1 <= it <= closing_time / 2
+
+type Command = join(Lane) | preview(Lane) | undo(UndoCount) | board | spoiler | help | quit
 
 fn parse_lane(word: Str) -> Lane? {
   claim every lane: Lane { (result == lane) == (word.to_int() == lane + 1) }
@@ -39,6 +42,8 @@ fn parse_command(line: Str) -> Command? {
     ["help" | "h" | "?"] => :help
     ["quit" | "q"] => :quit
     ["try" | "t", word] => :preview(try parse_lane(word))
+    ["undo" | "u"] => :undo(1)
+    ["undo" | "u", word] => :undo(try UndoCount.of(try word.to_int()))
     [word] => :join(try parse_lane(word))
     else => none
   }
@@ -49,17 +54,16 @@ pub type Session {
   level: Level,
   seed: u32,
   winning_lanes: List<Lane>,
+  lanes: List<Lane> = [],     // These are your moves that stand.
+  earlier: List<Visit> = [],  // This is the visit as it was before each of them.
+  moves_returned: Int = 0,
   has_quit: Bool = false,
 }
   // Whenever the player is asked for a move, it's their turn and not Maureen's.
   claim @visit.game.mover() == :you or @visit.game.outcome() is not none
 
-  // Nothing but a round changes the game, and Maureen stays at the level that you chose.
-  claim every method {
-    @level == old @level
-      and (@visit == old @visit
-        or any lane: Lane { is_round(old @visit.game, lane, @level, @visit.game) })
-  }
+  // Maureen stays at the level that you chose.
+  claim every method { @level == old @level }
 
 pub fn Session.new(level: Level, seed: u32) -> Session {
   claim terminates
@@ -122,9 +126,9 @@ pub fn Session.respond(edit self, line: Str) -> List<Text> {
     }
   }
 
-  // Any other line leaves the game and its story as they were.
+  // Any other line but an undo leaves the game and its story as they were.
   claim if not any lane: Lane { is_typed_move(line, lane) and lane != before.lane_of(:you) } {
-    @visit == old @visit
+    parse_command(line) is some(:undo(_)) or @visit == old @visit
   }
 
   claim @seed == old @seed and @winning_lanes == old @winning_lanes
@@ -136,8 +140,9 @@ pub fn Session.respond(edit self, line: Str) -> List<Text> {
     :join(lane) | :preview(lane) if not @visit.game.allows(lane) => [
       "You're in lane {lane + 1}. You have to move.",
     ]
-    :join(lane) => play_round(edit @visit, lane, @level)
+    :join(lane) => @join(lane)
     :preview(lane) => preview(@visit.game, lane)
+    :undo(count) => @undo(count)
     :board => board.draw(@visit.game)
     :spoiler => [
       "From the start, these lanes win: {@winning_lanes.map(lane => "{lane + 1}").join(" ")}",
@@ -148,6 +153,26 @@ pub fn Session.respond(edit self, line: Str) -> List<Text> {
       []
     }
   }
+}
+
+fn Session.join(edit self, lane: Lane) -> List<Text> {
+  proved require @visit.game.allows(lane)
+
+  @lanes.push(lane)
+  @earlier.push(@visit)
+  play_round(edit @visit, lane, @level)
+}
+
+fn Session.undo(edit self, count: UndoCount) -> List<Text> {
+  if count > @lanes.size { return ["You can't take back more moves than you've made."] }
+
+  standing = @lanes.size - count
+  @visit = @earlier[standing]
+  @lanes.truncate(standing)
+  @earlier.truncate(standing)
+  @moves_returned += count
+  lines: List<Text> = ["That never happened. It's {board.clock(@visit.game.minutes)} again.", ""]
+  lines + board.draw(@visit.game)
 }
 
 // Shows the store as this move would leave it.
@@ -221,7 +246,7 @@ pub fn Session.farewell(self) -> List<Text> {
   }
 
   var lines: List<Text> = [verdict, ""]
-  lines += receipt.print(@visit)
+  lines += receipt.print(@visit, @moves_returned)
   if @visit.game.outcome()?.winner != :you {
     lines += ["", "This deal can be won. To try again, use --level {@level.name} --seed {@seed}"]
   }

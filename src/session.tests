@@ -24,6 +24,8 @@ test "staying put, a mistake or a question doesn't cost a turn" {
     "BOARD",
     "spoiler",
     "help",
+    "undo",
+    "undo 0",
   )
   expect not session.respond(line).is_empty()
   expect session.visit.game == before and not session.is_over()
@@ -70,19 +72,28 @@ test "try shows what a move would do, manager and all" {
 }
 
 test parse_command {
-  "5"      => :join(4)
-  "\t1\r"  => :join(0)
-  "TRY  3" => :preview(2)
-  "t 1"    => :preview(0)
-  "Board"  => :board
-  "b"      => :board
-  "HELP"   => :help
-  "h"      => :help
-  "?"      => :help
-  "Quit"   => :quit
-  "q"      => :quit
-  "try 6"  => none
-  "quit 2" => none
+  "undo"     => :undo(1)
+  "U"        => :undo(1)
+  "UNDO 2"   => :undo(2)
+  "u 15"     => :undo(15)
+  "undo 0"   => none
+  "undo 16"  => none
+  "undo -1"  => none
+  "undo all" => none
+  "undo 1 1" => none
+  "5"        => :join(4)
+  "\t1\r"    => :join(0)
+  "TRY  3"   => :preview(2)
+  "t 1"      => :preview(0)
+  "Board"    => :board
+  "b"        => :board
+  "HELP"     => :help
+  "h"        => :help
+  "?"        => :help
+  "Quit"     => :quit
+  "q"        => :quit
+  "try 6"    => none
+  "quit 2"   => none
 }
 
 test "try shows the board that the move then makes, all through a game" (seed: u32) {
@@ -120,5 +131,51 @@ test "what try says comes next is what does, for every lane all through a game" 
     }
 
     _ = session.respond("{lanes[rng.below(4)]}")
+  }
+}
+
+// A session in which just these lanes have been typed, as in "212".
+fn typed(level: Level, seed: u32, lanes: Str) -> Session {
+  var session = Session(level, seed)
+  for lane in lanes.chars { _ = session.respond("{lane}") }
+  session
+}
+
+test "undo goes back a round, and the minute gets the same announcement again" {
+  var session = typed(:attentive, 0, "2")
+  before = session.respond("board")
+  played = session.respond("1")
+  expect session.respond("undo") == ["That never happened. It's 8:32 again.", ""] + before
+  expect session.respond("1") == played
+}
+
+test "taking back too many moves changes nothing" {
+  var session = typed(:attentive, 0, "21")
+  before = session
+  expect session.respond("undo {each(3, 15)}")
+    == ["You can't take back more moves than you've made."]
+  expect session == before
+}
+
+test "after any moves and undos, it's as if only the moves that stand were typed" (seed: u32) {
+  var rng = random.new(seed), session = Session(:distracted, seed)
+  var standing = List<Int>(), returned = 0
+  dealt = session
+  for _ in 0..40 {
+    if session.is_over() { break }
+    number = 1 + rng.below(5)
+    if rng.below(7) == 0 {
+      _ = session.respond("undo {number}")
+      if number > standing.size { continue }
+      standing.truncate(standing.size - number)
+      returned += number
+    } else {
+      _ = session.respond("{number}")
+      if number != (standing.last() else 1) { standing.push(number) }
+    }
+
+    var plain = copy dealt
+    for lane in standing { _ = plain.respond("{lane}") }
+    expect session == Session { ..plain, moves_returned: returned }
   }
 }
