@@ -3,15 +3,18 @@ import cli
 import io
 import ./deal
 import ./planner { Level }
-import ./session { Session }
+import ./session { BadMove, Session }
 
 // Get your household through the checkouts before Maureen does. Any lane you stand in stops.
 data Options {
   level: Level = :attentive,  // how hard Maureen is to beat, from easiest to hardest
   seed: u32?,                 // play this deal again
+  moves: cli.AnyText?,        // start with these lanes already joined, as in 212
 }
 
-Options is cli.Cli { level as "--level", seed as "--seed N" }
+Options is cli.Cli {
+  level as "--level", seed as "--seed N", moves as "--moves LANES"
+}
 
 fn print_paragraph(lines: [Text]) {
   if lines.is_empty() { return }
@@ -24,6 +27,10 @@ fn main() -> u8 {
   seed = options.seed else u32(Random.below(1_000_000))
   var session = Session(options.level, seed) catch deal.NoDeal(_) {
     return io.report(1, "whichever: seed {seed} gives no fair deal. Try another.")
+  }
+
+  session.carry_on(options.moves?.text() else "") catch BadMove(bad) {
+    return io.report(2, "whichever: --moves: move {bad.number} {bad.problem.message}")
   }
 
   var input = io.stdin()

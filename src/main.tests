@@ -145,3 +145,58 @@ test "a printed game follows the rules, from the first board to the receipt" (se
     expect has_receipt_row(lines, "MANAGERS CAUSED {seen.managers_caused}")
   })
 }
+
+test "--moves names its first bad move, and prints nothing else" with scenarios {
+  (options, error) = each(
+    ("--seed 0 --moves 22x", "move 2 is the lane that you're already in"),
+    ("--seed 0 --moves 1", "move 1 is the lane that you're already in"),
+    ("--seed 0 --moves 2x2", "move 2 isn't a lane from 1 to 5"),
+    ("--seed 0 --moves 230", "move 3 isn't a lane from 1 to 5"),
+    ("--seed 0 --moves 6", "move 1 isn't a lane from 1 to 5"),
+    ("--seed 0 --moves '2 3'", "move 2 isn't a lane from 1 to 5"),
+    ("--seed 0 --moves 2３", "move 2 isn't a lane from 1 to 5"),
+    ("--seed 0 --moves -x", "move 1 isn't a lane from 1 to 5"),
+    ("--seed 1 --moves 3135435421", "move 10 comes after the end of the game"),
+  )
+  with_game(() => {
+    result = run_command(options, input: "2\n")
+    expect result.exit_code == 2 and result.stdout == ""
+    expect result.stderr == "whichever: --moves: {error}\n"
+  })
+}
+
+test "an empty list of moves is the same as none" with scenarios {
+  with_game(() => {
+    expect run_command("--seed 1 --moves ''") == run_command("--seed 1")
+  })
+}
+
+// What a run printed from its last board on.
+fn ending_of(output: Str) -> List<Text> {
+  lines = output.lines().map(line => copy line)
+  heading = lines.find_last_where(line => is_heading(line)) else panic("no board was drawn")
+  copy lines[heading..]
+}
+
+test "the options that an unfinished game prints carry it on" with scenarios {
+  with_game(() => {
+    first = run_command("--seed 7 --level distracted", input: "5\n1\n2\nundo\n5\n")
+    (_, some(options)) = first.stdout.cut_text("To carry on, use ") else panic("there's no offer")
+    expect options == "--level distracted --seed 7 --moves 515\n"
+
+    resumed = run_command(options.trim()).stdout
+    expect resumed.contains("moves ahead.\n\nYou've been here since 8:30.\n\n8:36 pm")
+    expect resumed.count("Items left:") == 1 and not resumed.contains("is paused")
+    expect ending_of(resumed)
+      == ending_of(first.stdout).filter(line => not line.contains("MOVES RETURNED"))
+  })
+}
+
+test "moves that end the game get the verdict and the receipt, with no prompt" with scenarios {
+  with_game(() => {
+    resumed = run_command("--seed 1 --moves 313543423", input: "undo\n").stdout
+    typed = run_command("--seed 1", input: "3\n1\n3\n5\n4\n3\n4\n2\n3\n").stdout
+    expect resumed.contains("You win") and not resumed.contains("Which lane")
+    expect ending_of(resumed) == ending_of(typed)
+  })
+}

@@ -86,6 +86,27 @@ pub fn Session.new(level: Level, seed: u32) -> Session {
   }
 }
 
+// Moves count from 1 here.
+pub data BadMove { number: Int, problem: MoveProblem }
+
+pub table MoveProblem | message: LogLine {
+  not_a_lane          | "isn't a lane from 1 to 5"
+  same_lane           | "is the lane that you're already in"
+  after_the_end       | "comes after the end of the game"
+}
+
+// Plays moves such as "212", as if each had been typed on a line of its own.
+pub fn Session.carry_on(edit self, moves: Str) {
+  for at, digit in moves.bytes {
+    number = at + 1
+    if digit is not '1'..='5' { fail BadMove { number, problem: :not_a_lane } }
+    lane = Int(digit - '1')
+    if @visit.game.outcome() is not none { fail BadMove { number, problem: :after_the_end } }
+    if not @visit.game.allows(lane) { fail BadMove { number, problem: :same_lane } }
+    _ = @join(lane)
+  }
+}
+
 pub fn Session.is_over(self) -> Bool { @has_quit or @visit.game.outcome() is not none }
 
 pub fn Session.opening(self) -> List<Text> {
@@ -100,7 +121,7 @@ pub fn Session.opening(self) -> List<Text> {
     commands,
     "This is deal {@seed}. {maureen}",
     "",
-    narration.first_announcement,
+    if @lanes.is_empty() { narration.first_announcement } else { "You've been here since 8:30." },
     "",
   ]
   lines + board.draw(@visit.game)
@@ -247,9 +268,18 @@ pub fn Session.farewell(self) -> List<Text> {
 
   var lines: List<Text> = [verdict, ""]
   lines += receipt.print(@visit, @moves_returned)
-  if @visit.game.outcome()?.winner != :you {
-    lines += ["", "This deal can be won. To try again, use --level {@level.name} --seed {@seed}"]
+  if @visit.game.outcome()?.winner == :you { return lines }
+
+  lines += ["", "This deal can be won. To try again, use {@options([])}"]
+  if @visit.game.outcome() is none and not @lanes.is_empty() {
+    lines.push("To carry on, use {@options(@lanes)}")
   }
 
   lines
+}
+
+// The command line that starts this deal with these lanes already joined.
+fn Session.options(self, lanes: [Lane]) -> Text {
+  moves = if lanes.is_empty() { "" } else { " --moves {lanes.map(lane => "{lane + 1}").join("")}" }
+  "--level {@level.name} --seed {@seed}{moves}"
 }

@@ -177,5 +177,9 @@ test "after any moves and undos, it's as if only the moves that stand were typed
     var plain = copy dealt
     for lane in standing { _ = plain.respond("{lane}") }
     expect session == Session { ..plain, moves_returned: returned }
+
+    var resumed = copy dealt
+    resumed.carry_on(standing.map(lane => "{lane}").join(""))
+    expect resumed == plain
   }
 }
