@@ -71,7 +71,20 @@ table careless_player(level: Level) -> Planner {
 
 // Plays the game out with a stand-in for you. Returns the lanes that it joined, if it won.
 fn rehearse(take start: Game, stand_in: Planner, level: Level) -> List<Lane>? {
+  proved require start.mover() == :you
   claim if result is some(lanes) { lanes_win(old start, level, lanes) }
+
+  played = play_out(start, stand_in, level)
+  if played.end.outcome()?.winner == :you { played.lanes } else { none }
+}
+
+// The lanes that a stand-in joined, and the game when it was over.
+pub data Rehearsal { lanes: List<Lane>, end: Game }
+
+// Finishes the game with a stand-in for you.
+pub fn play_out(take start: Game, stand_in: Planner, level: Level) -> Rehearsal {
+  proved require start.mover() == :you or start.outcome() is not none
+  claim after_rounds(old start, level, result.lanes) == result.end
 
   var game = start, lanes = List<Lane>()
   while game.outcome() is none {
@@ -79,11 +92,11 @@ fn rehearse(take start: Game, stand_in: Planner, level: Level) -> List<Lane>? {
     decreases closing_time - game.minutes
 
     lane = stand_in.choose(game)
-    game = try after_round(game, level, lane)
+    game = after_round(game, level, lane) else panic("a round leaves it your turn")
     lanes.push(lane)
   }
 
-  if game.outcome()?.winner == :you { lanes } else { none }
+  Rehearsal { lanes, end: game }
 }
 
 // The game once you've joined this lane and Maureen has had any reply, or none if you can't move

@@ -2,6 +2,7 @@
 import ./board { clock }
 import ./checkout { Transfer }
 import ./game { Outcome }
+import ./hint { Hint }
 import ./relatives { Relative }
 import ./visit { Turn }
 
@@ -61,5 +62,13 @@ pub fn describe_outcome(outcome: Outcome) -> Str {
     (:closing, some(:maureen)) =>
       "The store closes. Her household has fewer items left. Maureen wins."
     (:closing, none) => "The store closes, with as many items left on each side. It's a draw."
+  }
+}
+
+pub fn describe_hint(hint: Hint) -> Text {
+  match hint {
+    :win(lane, turns) => "Join lane {lane + 1}. You can win in {turns.with_noun("turn", "turns")}."
+    :draw(lane) => "Join lane {lane + 1}. You can get a draw."
+    :nothing => "No win or draw is in sight."
   }
 }

@@ -43,7 +43,7 @@ fn managers_called(turns: [Turn]) -> Int {
   turns.count(turn => turn.mover == :you and turn.transfer is not none)
 }
 
-pub fn print(visit: Visit, moves_returned: Int = 0) -> List<Text> {
+pub fn print(visit: Visit, moves_returned: Int = 0, hints_asked: Int = 0) -> List<Text> {
   rule = "-".repeat(width)
   var rows: List<Text> = [
     unicode.center("KWIK-WAIT FOODS", width),
@@ -55,6 +55,7 @@ pub fn print(visit: Visit, moves_returned: Int = 0) -> List<Text> {
   for side in Side.all { rows += household_rows(visit, side) }
   rows.push(row("MANAGERS CAUSED", "{managers_called(visit.turns)}"))
   if moves_returned > 0 { rows.push(row("MOVES RETURNED", "{moves_returned}")) }
+  if hints_asked > 0 { rows.push(row("HINTS", "{hints_asked}")) }
   rows += [
     rule,
     row("1 LEMON", "NOT SCANNED"),

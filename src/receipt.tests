@@ -48,10 +48,11 @@ test "every entry fits on the paper" {
   expect row("8:30 LANE 1 {each(Stoppage.all).entry}", "2 MIN").size == width
 }
 
-test "moves that were taken back go under the managers" {
-  lines = print(visit_of("mom 4 | uncle 5 | | |", []), moves_returned: 3)
-  expect lines[8..10] == [
+test "moves that were taken back, and then hints, go under the managers" {
+  lines = print(visit_of("mom 4 | uncle 5 | | |", []), moves_returned: 3, hints_asked: 12)
+  expect lines[8..11] == [
     "  | MANAGERS CAUSED                          0 |",
     "  | MOVES RETURNED                           3 |",
+    "  | HINTS                                   12 |",
   ]
 }

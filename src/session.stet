@@ -4,6 +4,7 @@ import ./board
 import ./checkout { Lane, lane_count }
 import ./deal
 import ./game { Game, closing_time, is_move }
+import ./hint
 import ./narration
 import ./planner { Level }
 import ./receipt
@@ -12,13 +13,13 @@ import ./visit { Visit }
 
 const commands = """
   Type a lane's number to join it, or "try 3" to see what lane 3 would do.
-  You can also type undo, board, spoiler, help or quit.
+  You can also type undo, hint, board, spoiler, help or quit.
   """
 
 // How many of your moves to take back. A whole game has no more than this.
 type UndoCount = Int where 1 <= it <= closing_time / 2
 
-type Command = join(Lane) | preview(Lane) | undo(UndoCount) | board | spoiler | help | quit
+type Command = join(Lane) | preview(Lane) | undo(UndoCount) | hint | board | spoiler | help | quit
 
 fn parse_lane(word: Str) -> Lane? {
   claim every lane: Lane { (result == lane) == (word.to_int() == lane + 1) }
@@ -37,6 +38,7 @@ fn parse_command(line: Str) -> Command? {
   claim every lane: Lane { (result == :join(lane)) == is_typed_move(line, lane) }
 
   match line.lower_ascii().words().list() {
+    ["hint"] => :hint
     ["board" | "b"] => :board
     ["spoiler"] => :spoiler
     ["help" | "h" | "?"] => :help
@@ -57,6 +59,7 @@ pub type Session {
   lanes: List<Lane> = [],     // These are your moves that stand.
   earlier: List<Visit> = [],  // This is the visit as it was before each of them.
   moves_returned: Int = 0,
+  hints_asked: Int = 0,
   has_quit: Bool = false,
 }
   // Whenever the player is asked for a move, it's their turn and not Maureen's.
@@ -164,6 +167,10 @@ pub fn Session.respond(edit self, line: Str) -> List<Text> {
     :join(lane) => @join(lane)
     :preview(lane) => preview(@visit.game, lane)
     :undo(count) => @undo(count)
+    :hint => {
+      @hints_asked += 1
+      @advice()
+    }
     :board => board.draw(@visit.game)
     :spoiler => [
       "From the start, these lanes win: {@winning_lanes.map(lane => "{lane + 1}").join(" ")}",
@@ -195,6 +202,8 @@ fn Session.undo(edit self, count: UndoCount) -> List<Text> {
   lines: List<Text> = ["That never happened. It's {board.clock(@visit.game.minutes)} again.", ""]
   lines + board.draw(@visit.game)
 }
+
+fn Session.advice(self) -> List<Text> { [narration.describe_hint(hint.find(@visit.game, @level))] }
 
 // Shows the store as this move would leave it.
 fn preview(game: Game, lane: Lane) -> List<Text> {
@@ -267,7 +276,7 @@ pub fn Session.farewell(self) -> List<Text> {
   }
 
   var lines: List<Text> = [verdict, ""]
-  lines += receipt.print(@visit, @moves_returned)
+  lines += receipt.print(@visit, @moves_returned, @hints_asked)
   if @visit.game.outcome()?.winner == :you { return lines }
 
   lines += ["", "This deal can be won. To try again, use {@options([])}"]

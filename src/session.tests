@@ -26,6 +26,7 @@ test "staying put, a mistake or a question doesn't cost a turn" {
     "help",
     "undo",
     "undo 0",
+    "hint",
   )
   expect not session.respond(line).is_empty()
   expect session.visit.game == before and not session.is_over()
@@ -72,6 +73,8 @@ test "try shows what a move would do, manager and all" {
 }
 
 test parse_command {
+  "Hint"     => :hint
+  "hint 2"   => none
   "undo"     => :undo(1)
   "U"        => :undo(1)
   "UNDO 2"   => :undo(2)
@@ -182,4 +185,12 @@ test "after any moves and undos, it's as if only the moves that stand were typed
     resumed.carry_on(standing.map(lane => "{lane}").join(""))
     expect resumed == plain
   }
+}
+
+test "a hint changes nothing but the count of hints, which undo doesn't lower" {
+  var session = typed(:attentive, 1, "313543")
+  expect session.respond("hint") == ["Join lane 4. You can win in 3 turns."]
+  expect session == Session { ..typed(:attentive, 1, "313543"), hints_asked: 1 }
+  _ = session.respond("undo 6")
+  expect session == Session { ..Session(:attentive, 1), hints_asked: 1, moves_returned: 6 }
 }

@@ -1,0 +1,42 @@
+// Advises the player, by picturing the rest of the game after each lane that they may join.
+import ./checkout { Lane, lane_count }
+import ./deal
+import ./game { Game }
+import ./planner { Level }
+
+// A win's turns count this one.
+pub type Hint = win(lane: Lane, turns: Int) | draw(lane: Lane) | nothing
+
+// This plays your side. It only looks so far ahead, so a hint can miss a win.
+const stand_in = Level.retired.planner
+
+// What comes of joining this lane, if Maureen is at this level and the stand-in takes over from
+// you.
+fn prospect(game: Game, level: Level, lane: Lane) -> Hint {
+  next = deal.after_round(game, level, lane) else return :nothing
+  rest = deal.play_out(next, stand_in, level)
+  match rest.end.outcome()?.winner {
+    some(:you) => :win(lane, 1 + rest.lanes.size)
+    some(:maureen) => :nothing
+    none => :draw(lane)
+  }
+}
+
+fn Hint.beats(self, other: Hint) -> Bool {
+  match (self, other) {
+    (:win(_, turns), :win(_, other_turns)) => turns < other_turns
+    (:win(_, _), _) | (:draw(_), :nothing) => true
+    else => false
+  }
+}
+
+// Returns the quickest win, or else a draw. A tie goes to the lowest lane.
+pub fn find(game: Game, level: Level) -> Hint {
+  var best = Hint.nothing
+  for lane in 0..lane_count {
+    candidate = prospect(game, level, lane)
+    if candidate.beats(best) { best = candidate }
+  }
+
+  best
+}
