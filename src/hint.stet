@@ -40,3 +40,15 @@ pub fn find(game: Game, level: Level) -> Hint {
 
   best
 }
+
+// `turn` is a position in the list that was searched.
+pub data LastWin { turn: Int, lane: Lane }
+
+// Returns the last of these games in which a hint promises a win, and the lane that it names.
+pub fn last_win(games: [Game], level: Level) -> LastWin? {
+  for turn, game in reverse games {
+    if find(game, level) is :win(lane, _) { return LastWin { turn, lane } }
+  }
+
+  none
+}

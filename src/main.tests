@@ -32,6 +32,7 @@ test "the deal and level that a game prints play it again" with scenarios {
 
 // A few deals happen to suit this pacing, so she can't win them all.
 test "Maureen usually beats someone who just paces about" (level: Level) with scenarios {
+  set_time_limit(120s)  // Each loss ends with a search for the last win in sight.
   with_game(() => {
     var wins = 0
     for seed in 0..10 {

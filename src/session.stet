@@ -4,7 +4,7 @@ import ./board
 import ./checkout { Lane, lane_count }
 import ./deal
 import ./game { Game, closing_time, is_move }
-import ./hint
+import ./hint { LastWin }
 import ./narration
 import ./planner { Level }
 import ./receipt
@@ -203,7 +203,26 @@ fn Session.undo(edit self, count: UndoCount) -> List<Text> {
   lines + board.draw(@visit.game)
 }
 
-fn Session.advice(self) -> List<Text> { [narration.describe_hint(hint.find(@visit.game, @level))] }
+fn Session.advice(self) -> List<Text> {
+  found = hint.find(@visit.game, @level)
+  var lines: List<Text> = [narration.describe_hint(found)]
+  if found is not :win(_, _) {
+    last = @last_win()
+    lines += [@describe_last_win(last), "To go back, type \"undo {@lanes.size - last.turn}\"."]
+  }
+
+  lines
+}
+
+// A deal is only kept if the hints' stand-in wins it, so there's always a win at the first turn.
+fn Session.last_win(self) -> LastWin {
+  hint.last_win(@earlier.map(it => it.game), @level) else panic("a deal starts with a win in sight")
+}
+
+fn Session.describe_last_win(self, last: LastWin) -> Text {
+  time = board.clock(@earlier[last.turn].game.minutes)
+  "The last win in sight was at {time}, by lane {last.lane + 1}."
+}
 
 // Shows the store as this move would leave it.
 fn preview(game: Game, lane: Lane) -> List<Text> {
@@ -280,7 +299,13 @@ pub fn Session.farewell(self) -> List<Text> {
   if @visit.game.outcome()?.winner == :you { return lines }
 
   lines += ["", "This deal can be won. To try again, use {@options([])}"]
-  if @visit.game.outcome() is none and not @lanes.is_empty() {
+  if @visit.game.outcome() is not none {
+    last = @last_win()
+    lines.push(@describe_last_win(last))
+    if last.turn > 0 {
+      lines.push("To go back, use {@options(@lanes[..last.turn])}")
+    }
+  } else if not @lanes.is_empty() {
     lines.push("To carry on, use {@options(@lanes)}")
   }
 

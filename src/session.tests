@@ -194,3 +194,29 @@ test "a hint changes nothing but the count of hints, which undo doesn't lower" {
   _ = session.respond("undo 6")
   expect session == Session { ..Session(:attentive, 1), hints_asked: 1, moves_returned: 6 }
 }
+
+test "a hint that sees no win says where the last one was, and how to go back" {
+  var session = typed(:attentive, 7, "515")
+  last_win = "The last win in sight was at 8:32, by lane 2."
+  expect session.respond("hint")
+    == ["Join lane 2. You can get a draw.", last_win, `To go back, type "undo 2".`]
+  _ = session.respond("1")
+  expect session.respond("hint")
+    == ["No win or draw is in sight.", last_win, `To go back, type "undo 3".`]
+  _ = session.respond("undo 3")
+  expect session.respond("hint") == ["Join lane 2. You can win in 9 turns."]
+}
+
+test "a loss ends with the last win in sight, and the moves that lead up to it" {
+  expect typed(:retired, 5, "54234353231").farewell().last_items(2) == [
+    "The last win in sight was at 8:38, by lane 5.",
+    "To go back, use --level retired --seed 5 --moves 5423",
+  ]
+}
+
+test "there are no moves to go back to if the last win was at the start" {
+  expect typed(:attentive, 4, "2131323232").farewell().last_items(2) == [
+    "This deal can be won. To try again, use --level attentive --seed 4",
+    "The last win in sight was at 8:30, by lane 5.",
+  ]
+}
