@@ -201,3 +201,29 @@ test "moves that end the game get the verdict and the receipt, with no prompt" w
     expect ending_of(resumed) == ending_of(typed)
   })
 }
+
+const transcripts = embed "golden/"
+
+test "games with undos, hints and --moves print just what the owner asked for" with scenarios {
+  (name, options, input) = each(
+    ("undo.txt", "--level attentive --seed 0", "undo\n2\n1\nundo 3\nu\n1\nundo 0\nUNDO 2\nquit\n"),
+    (
+      "hints_to_a_win.txt",
+      "--level attentive --seed 1 --moves 313543",
+      "hint\n4\nhint\n2\nhint\n3\n",
+    ),
+    (
+      "hints_without_a_win.txt",
+      "--level attentive --seed 7 --moves 515",
+      "hint\n1\nhint\nundo 3\nhint\n",
+    ),
+    ("moves_that_lose.txt", "--level retired --seed 5 --moves 54234353231", ""),
+    ("lost_from_the_start.txt", "--level attentive --seed 4 --moves 213132323", "2\n"),
+    ("draw.txt", "--level distracted --seed 6 --moves 53231431512", "hint\n3\n"),
+  )
+  (_, expected) = transcripts.first_where(it => it.0 == name) else panic("{name} is missing")
+  with_game(() => {
+    result = run_command(options, input: input)
+    expect result.exit_code == 0 and result.stdout == expected.utf8_lossy()
+  })
+}
