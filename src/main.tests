@@ -99,8 +99,15 @@ fn Onlooker.see_move(edit self, side: Side, lane: Int) {
 
 fn watch(lines: [Text]) -> Onlooker {
   start = lines.find_where(line => is_heading(line)) else panic("no board was drawn")
-  var onlooker = Onlooker { model: board_at(lines[start..]) }
+  var onlooker = Onlooker { model: board_at(lines[start..]) }, earlier = List<Onlooker>()
   for at, line in lines {
+    if line.contains("You join lane") { earlier.push(onlooker) }
+    if line.starts_with("That never happened.") {
+      while line != "That never happened. It's 8:{30 + onlooker.model.moves} again." {
+        onlooker = earlier.pop() else panic("an undo goes to a time that never was")
+      }
+    }
+
     if is_heading(line) { expect board_at(lines[at..]) == onlooker.model }
     for lane in 0..5 {
       if line.ends_with("You join lane {lane + 1}.") { onlooker.see_move(:you, lane) }
@@ -117,13 +124,21 @@ fn has_receipt_row(lines: [Text], row: Str) -> Bool {
 
 test "a printed game follows the rules, from the first board to the receipt" (seed: u32)
     with scenarios {
-  var rng = random.new(seed), input = "", legal_lanes: List<Int> = [0]
+  var rng = random.new(seed), input = "", legal_lanes: List<Int> = [0], returned = 0
   while legal_lanes.size <= 15 {
     lane = rng.below(5)
     if lane != legal_lanes.last() { legal_lanes.push(lane) }
     aside =
       ["", "try {rng.below(7)}\n", "board\n", "help\n", "spoiler\n", "6\n", "\n"][rng.below(7)]
     input.add("{aside}{lane + 1}\n")
+
+    // These slips come too early to end the game, and are all taken back.
+    if legal_lanes.size <= 4 and rng.below(2) == 0 {
+      slips = 1 + rng.below(3)
+      for slip in 1..=slips { input.add("{(lane + slip) % 5 + 1}\n") }
+      input.add("undo {slips}\n")
+      returned += slips
+    }
   }
 
   with_game(() => {
@@ -144,6 +159,7 @@ test "a printed game follows the rules, from the first board to the receipt" (se
     expect has_receipt_row(lines, "YOUR FAMILY, HELD UP BY YOU {yours} MIN")
     expect has_receipt_row(lines, "HER FAMILY, HELD UP BY YOU {seen.held_up.size - yours} MIN")
     expect has_receipt_row(lines, "MANAGERS CAUSED {seen.managers_caused}")
+    expect has_receipt_row(lines, "MOVES RETURNED {returned}") == (returned > 0)
   })
 }
 

@@ -220,3 +220,62 @@ test "there are no moves to go back to if the last win was at the start" {
     "The last win in sight was at 8:30, by lane 5.",
   ]
 }
+
+// The first line of a hint, worked out from the rule's words by playing each lane in a real
+// session.
+fn plain_hint(session: Session) -> Text {
+  var wins = List<(Int, Int)>(), draws = List<Int>()
+  for lane in [1, 2, 3, 4, 5].filter(it => it != session.visit.game.lane_of(:you) + 1) {
+    var pictured = copy session, turns = 1
+    _ = pictured.respond("{lane}")
+    while pictured.visit.game.outcome() is none {
+      _ = pictured.respond("{Level.retired.planner.choose(pictured.visit.game) + 1}")
+      turns += 1
+    }
+
+    store = pictured.visit.game.checkout
+    if store.items_left(:you) < store.items_left(:maureen) { wins.push((turns, lane)) }
+    if store.items_left(:you) == store.items_left(:maureen) { draws.push(lane) }
+  }
+
+  match (wins.sorted().first(), draws.first()) {
+    (some((1, lane)), _) => "Join lane {lane}. You can win in 1 turn."
+    (some((turns, lane)), _) => "Join lane {lane}. You can win in {turns} turns."
+    (none, some(lane)) => "Join lane {lane}. You can get a draw."
+    (none, none) => "No win or draw is in sight."
+  }
+}
+
+test "all through a game, hints and the last win in sight agree with a plain version" (seed: u32) {
+  set_time_limit(120s)
+  var rng = random.new(seed), session = Session(:distracted, seed)
+  var moves = "", last_win = "", moves_to_last_win = ""
+  while not session.is_over() {
+    expected = plain_hint(session)
+    if expected.contains("You can win") {
+      last_win = "The last win in sight was at 8:{30 + 2 * moves.size}, by lane {expected[10..11]}."
+      moves_to_last_win = moves
+      expect session.respond("hint") == [expected]
+    } else {
+      way_back = "To go back, type \"undo {moves.size - moves_to_last_win.size}\"."
+      expect session.respond("hint") == [expected, last_win, way_back]
+    }
+
+    lane = (session.visit.game.lane_of(:you) + 1 + rng.below(4)) % 5 + 1
+    _ = session.respond("{lane}")
+    moves.add("{lane}")
+  }
+
+  var ending = List<Text>()
+  if session.visit.game.outcome()?.winner != :you {
+    options = "--level distracted --seed {seed}"
+    ending += ["", "This deal can be won. To try again, use {options}", last_win]
+    if moves_to_last_win != "" {
+      ending.push("To go back, use {options} --moves {moves_to_last_win}")
+    }
+  }
+
+  farewell = session.farewell()
+  torn_edge = farewell.find_last_where(line => line.contains("\\/")) else panic("no receipt")
+  expect farewell[torn_edge + 1..] == ending
+}

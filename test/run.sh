@@ -22,3 +22,16 @@ done
 } | "$PROGRAM" > out
 [ "$(grep -c 'Unexpected item' out)" = 50002 ]
 grep -q '^8:30  You join lane 2' out
+
+# A huge list of moves is refused at its first bad one.
+status=0
+"$PROGRAM" --seed 1 --moves "313543423$(head -c 100000 /dev/zero | tr '\0' 2)" > out 2> error ||
+  status=$?
+[ $status = 2 ]
+[ ! -s out ]
+grep -q 'move 10 ' error
+
+# This was the slowest of 4,000 careless games: a long search for the deal, and then a search of
+# every turn for the last win. It takes about a second. The limit leaves room for a busy machine.
+timeout 10 "$PROGRAM" --level retired --seed 40 --moves 4243545435 > out
+grep -q '^The last win in sight was at 8:30' out
