@@ -64,9 +64,34 @@ pub type Session {
 }
   // Whenever the player is asked for a move, it's their turn and not Maureen's.
   claim @visit.game.mover() == :you or @visit.game.outcome() is not none
+  claim every it in @earlier { it.game.mover() == :you and it.game.outcome() is none }
 
-  // Maureen stays at the level that you chose.
-  claim every method { @level == old @level }
+  // However you got here, the game and its story are what the moves that stand make of the deal.
+  claim replayed(first_of(@earlier, @visit), @level, @lanes) == @visit
+  claim @earlier.size == @lanes.size and every turn in 0..@lanes.size {
+    replayed(first_of(@earlier, @visit), @level, @lanes[..turn]) == @earlier[turn]
+  }
+
+  // The deal stays the same, and Maureen stays at the level that you chose.
+  claim every method {
+    @level == old @level and first_of(@earlier, @visit) == first_of(old @earlier, old @visit)
+  }
+
+spec fn first_of(earlier: [Visit], now: Visit) -> Visit { earlier.first() else now }
+
+// The visit if you had typed just these lanes, or none if one of them would have been refused.
+spec fn replayed(start: Visit, level: Level, lanes: [Lane]) -> Visit? {
+  last = lanes.last() else return start
+  after_typing(try replayed(start, level, lanes[..lanes.size - 1]), level, last)
+}
+
+// Only the claims use this, since they can't call a function that edits its argument.
+fn after_typing(visit: Visit, level: Level, lane: Lane) -> Visit? {
+  if visit.game.mover() != :you or not visit.game.allows(lane) { return none }
+  var next = copy visit
+  _ = play_round(edit next, lane, level)
+  next
+}
 
 pub fn Session.new(level: Level, seed: u32) -> Session {
   claim terminates
@@ -74,6 +99,7 @@ pub fn Session.new(level: Level, seed: u32) -> Session {
     result.level == level and result.seed == seed and result.visit.game.minutes == 0
   }
 
+  claim if succeeds { result.lanes.is_empty() }
   claim if succeeds {
     deal.is_fresh(result.visit.game.checkout)
       and deal.lanes_win(result.visit.game, level, result.winning_lanes)
@@ -100,7 +126,21 @@ pub table MoveProblem | message: LogLine {
 
 // Plays moves such as "212", as if each had been typed on a line of its own.
 pub fn Session.carry_on(edit self, moves: Str) {
+  proved require @lanes.is_empty()
+  claim @lanes.size <= moves.size and every at, lane in @lanes { is_digit_for(moves[at], lane) }
+  claim @moves_returned == old @moves_returned and @hints_asked == old @hints_asked
+
+  // It only stops early at a move that can't be made, and that's the one that it names.
+  claim succeeds == (@lanes.size == moves.size)
+  claim if fails BadMove(bad) {
+    bad.number == @lanes.size + 1 and not any lane: Lane {
+      is_digit_for(moves[@lanes.size], lane) and @visit.game.allows(lane)
+    }
+  }
+
   for at, digit in moves.bytes {
+    invariant @lanes.size == at and every done, lane in @lanes { is_digit_for(moves[done], lane) }
+
     number = at + 1
     if digit is not '1'..='5' { fail BadMove { number, problem: :not_a_lane } }
     lane = Int(digit - '1')
@@ -109,6 +149,8 @@ pub fn Session.carry_on(edit self, moves: Str) {
     _ = @join(lane)
   }
 }
+
+spec fn is_digit_for(digit: u8, lane: Lane) -> Bool { digit == "12345"[lane] }
 
 pub fn Session.is_over(self) -> Bool { @has_quit or @visit.game.outcome() is not none }
 
@@ -146,15 +188,29 @@ pub fn Session.respond(edit self, line: Str) -> List<Text> {
     if is_typed_move(line, lane) and lane != before.lane_of(:you) {
       is_round(before, lane, @level, @visit.game)
         and ends_with_board(result, @visit.game)
-        and deal.after_round(before, @level, lane) == @visit.game
+        and is_as_rehearsed(before, lane, @level, @visit.game)
+        and @lanes == old @lanes + [lane]
     }
   }
 
-  // Any other line but an undo leaves the game and its story as they were.
-  claim if not any lane: Lane { is_typed_move(line, lane) and lane != before.lane_of(:you) } {
-    parse_command(line) is some(:undo(_)) or @visit == old @visit
+  // An undo takes back just the moves that it asks for, if you've made that many.
+  spec undone = if parse_command(line) is some(:undo(count)) and count <= old @lanes.size {
+    count
+  } else {
+    0
   }
 
+  claim if undone > 0 {
+    @lanes == (old @lanes)[..old @lanes.size - undone] and ends_with_board(result, @visit.game)
+  }
+
+  // Any other line leaves the game and its story as they were.
+  claim if not any lane: Lane { is_typed_move(line, lane) and lane != before.lane_of(:you) } {
+    undone > 0 or (@visit == old @visit and @lanes == old @lanes)
+  }
+
+  claim @moves_returned == old @moves_returned + undone
+  claim @hints_asked == old @hints_asked + if parse_command(line) == :hint { 1 } else { 0 }
   claim @seed == old @seed and @winning_lanes == old @winning_lanes
   claim if parse_command(line) == :board { result == board.draw(before) }
   claim @has_quit == (parse_command(line) == :quit)
@@ -185,6 +241,10 @@ pub fn Session.respond(edit self, line: Str) -> List<Text> {
 
 fn Session.join(edit self, lane: Lane) -> List<Text> {
   proved require @visit.game.allows(lane)
+  claim is_round(old @visit.game, lane, @level, @visit.game)
+    and ends_with_board(result, @visit.game)
+  claim is_as_rehearsed(old @visit.game, lane, @level, @visit.game)
+  claim @lanes == old @lanes + [lane]
 
   @lanes.push(lane)
   @earlier.push(@visit)
@@ -192,6 +252,14 @@ fn Session.join(edit self, lane: Lane) -> List<Text> {
 }
 
 fn Session.undo(edit self, count: UndoCount) -> List<Text> {
+  claim if count <= old @lanes.size {
+    @lanes == (old @lanes)[..old @lanes.size - count]
+      and @moves_returned == old @moves_returned + count
+      and ends_with_board(result, @visit.game)
+  } else {
+    self == old self
+  }
+
   if count > @lanes.size { return ["You can't take back more moves than you've made."] }
 
   standing = @lanes.size - count
@@ -253,6 +321,13 @@ spec fn is_round(before: Game, lane: Lane, level: Level, after: Game) -> Bool {
     }
 }
 
+// The round goes just as it does in a rehearsal, so the spoiler and the hints hold in the real
+// game.
+spec fn is_as_rehearsed(before: Game, lane: Lane, level: Level, after: Game) -> Bool {
+  opaque
+  deal.after_round(before, level, lane) == after
+}
+
 spec fn ends_with_board(lines: [Text], game: Game) -> Bool {
   drawn = board.draw(game)
   lines.size >= drawn.size and lines[lines.size - drawn.size..] == drawn
@@ -267,9 +342,7 @@ fn play_round(edit visit: Visit, lane: Lane, level: Level) -> List<Text> {
     or (visit.game.minutes == started + 1 and visit.game.outcome() is not none)
   claim is_round(old visit.game, lane, level, visit.game)
   claim ends_with_board(result, visit.game)
-
-  // It goes just as it did when the deal was rehearsed, so the spoiler's lanes win here too.
-  claim deal.after_round(old visit.game, level, lane) == visit.game
+  claim is_as_rehearsed(old visit.game, lane, level, visit.game)
 
   var lines = narration.describe_turn(visit.play(lane))
 
