@@ -49,6 +49,7 @@ pub fn find(edit rng: random.Rng, level: Level, tries: Int = max_tries) -> Deal 
   claim terminates
   claim if succeeds { result.game.minutes == 0 and is_fresh(result.game.checkout) }
   claim if succeeds { lanes_win(result.game, level, result.winning_lanes) }
+  claim if succeeds { stand_in_wins(result.game, Level.retired.planner, level) }
 
   for _ in 0..tries {
     game = Game(scatter(edit rng))
@@ -73,6 +74,7 @@ table careless_player(level: Level) -> Planner {
 fn rehearse(take start: Game, stand_in: Planner, level: Level) -> List<Lane>? {
   proved require start.mover() == :you
   claim if result is some(lanes) { lanes_win(old start, level, lanes) }
+  claim if result is not none { stand_in_wins(old start, stand_in, level) }
 
   played = play_out(start, stand_in, level)
   if played.end.outcome()?.winner == :you { played.lanes } else { none }
@@ -85,10 +87,15 @@ pub data Rehearsal { lanes: List<Lane>, end: Game }
 pub fn play_out(take start: Game, stand_in: Planner, level: Level) -> Rehearsal {
   proved require start.mover() == :you or start.outcome() is not none
   claim after_rounds(old start, level, result.lanes) == result.end
+  claim played_out(old start, stand_in, level) == result.end
+  claim result.lanes.size == turns_between(old start, result.end)
 
   var game = start, lanes = List<Lane>()
   while game.outcome() is none {
     invariant after_rounds(old start, level, lanes) == game
+    invariant played_out(old start, stand_in, level) == played_out(game, stand_in, level)
+    invariant lanes.size == turns_between(old start, game) and game.minutes >= old start.minutes
+    invariant game.outcome() is not none or (game.mover() == :you and (old start).mover() == :you)
     decreases closing_time - game.minutes
 
     lane = stand_in.choose(game)
@@ -102,6 +109,12 @@ pub fn play_out(take start: Game, stand_in: Planner, level: Level) -> Rehearsal 
 // The game once you've joined this lane and Maureen has had any reply, or none if you can't move
 // there now.
 pub fn after_round(game: Game, level: Level, lane: Lane) -> Game? {
+  claim (result is not none) == (game.mover() == :you and game.allows(lane))
+  claim if result is some(next) {
+    next.minutes == game.minutes + 2
+      or (next.minutes == game.minutes + 1 and next.outcome() is not none)
+  }
+
   if game.mover() != :you or not game.allows(lane) { return none }
   between = game.after(lane)
   if between.outcome() is none { between.after(level.planner.choose(between)) } else { between }
@@ -116,3 +129,25 @@ spec fn after_rounds(start: Game, level: Level, lanes: [Lane]) -> Game? {
 pub spec fn lanes_win(start: Game, level: Level, lanes: [Lane]) -> Bool {
   after_rounds(start, level, lanes) is some(end) and end.outcome()?.winner == :you
 }
+
+// The game's end if the stand-in chooses all of your moves from here.
+pub spec fn played_out(game: Game, stand_in: Planner, level: Level) -> Game? {
+  decreases closing_time - game.minutes
+  claim if result is some(end) { end.outcome() is not none and end.minutes >= game.minutes }
+
+  if game.outcome() is not none { return game }
+  lane = try choice(game, stand_in)
+  played_out(try after_round(game, level, lane), stand_in, level)
+}
+
+// Only the claims use this. They need the optional, since a search isn't proved not to panic.
+pub fn choice(game: Game, stand_in: Planner) -> Lane? {
+  if game.outcome() is none { stand_in.choose(game) } else { none }
+}
+
+pub spec fn stand_in_wins(game: Game, stand_in: Planner, level: Level) -> Bool {
+  played_out(game, stand_in, level) is some(end) and end.outcome()?.winner == :you
+}
+
+// How many turns you've had in between, if it was your turn at the start.
+pub spec fn turns_between(start: Game, end: Game) -> Int { (end.minutes - start.minutes + 1) / 2 }

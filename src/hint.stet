@@ -1,7 +1,9 @@
 // Advises the player, by picturing the rest of the game after each lane that they may join.
+part promise
+
 import ./checkout { Lane, lane_count }
 import ./deal
-import ./game { Game }
+import ./game { Game, closing_time }
 import ./planner { Level }
 
 // A win's turns count this one.
@@ -13,6 +15,12 @@ const stand_in = Level.retired.planner
 // What comes of joining this lane, if Maureen is at this level and the stand-in takes over from
 // you.
 fn prospect(game: Game, level: Level, lane: Lane) -> Hint {
+  claim match result {
+    :win(named, turns) => named == lane and turns_to_win(game, level, lane) == turns
+    :draw(named) => named == lane and draws(game, level, lane)
+    :nothing => turns_to_win(game, level, lane) is none and not draws(game, level, lane)
+  }
+
   next = deal.after_round(game, level, lane) else return :nothing
   rest = deal.play_out(next, stand_in, level)
   match rest.end.outcome()?.winner {
@@ -32,8 +40,12 @@ fn Hint.beats(self, other: Hint) -> Bool {
 
 // Returns the quickest win, or else a draw. A tie goes to the lowest lane.
 pub fn find(game: Game, level: Level) -> Hint {
+  claim is_right(result, game, level)
+
   var best = Hint.nothing
   for lane in 0..lane_count {
+    invariant is_best_of(best, game, level, lane)
+
     candidate = prospect(game, level, lane)
     if candidate.beats(best) { best = candidate }
   }
@@ -46,7 +58,12 @@ pub data LastWin { turn: Int, lane: Lane }
 
 // Returns the last of these games in which a hint promises a win, and the lane that it names.
 pub fn last_win(games: [Game], level: Level) -> LastWin? {
+  claim (result is none) == every game in games { not has_win_in_sight(game, level) }
+  claim if result is some(last) { is_last_win(last, games, level) }
+
   for turn, game in reverse games {
+    invariant every later in turn..games.size { not has_win_in_sight(games[later], level) }
+
     if find(game, level) is :win(lane, _) { return LastWin { turn, lane } }
   }
 

@@ -1,0 +1,169 @@
+// What a hint has to say, and why it keeps its promise. None of this runs.
+part of hint
+
+// The game's end if you join this lane, and then choose as a retired Maureen would.
+spec fn end_by(game: Game, level: Level, lane: Lane) -> Game? {
+  deal.played_out(try deal.after_round(game, level, lane), Level.retired.planner, level)
+}
+
+spec fn turns_to_win(game: Game, level: Level, lane: Lane) -> Int? {
+  end = try end_by(game, level, lane)
+  if end.outcome()?.winner == :you { deal.turns_between(game, end) } else { none }
+}
+
+spec fn draws(game: Game, level: Level, lane: Lane) -> Bool {
+  end_by(game, level, lane) is some(end) and end.outcome()?.winner is none
+}
+
+// Whether this is the hint to give, out of the first `lanes` lanes.
+spec fn is_best_of(hint: Hint, game: Game, level: Level, lanes: Int) -> Bool {
+  match hint {
+    :win(lane, turns) => lane < lanes
+      and turns_to_win(game, level, lane) == turns
+      and every other: Lane {
+        if other < lanes and turns_to_win(game, level, other) is some(others) {
+          (turns, lane) <= (others, other)
+        }
+      }
+    :draw(lane) => lane < lanes and draws(game, level, lane) and every other: Lane {
+      if other < lanes {
+        turns_to_win(game, level, other) is none
+          and (other >= lane or not draws(game, level, other))
+      }
+    }
+    :nothing => every other: Lane {
+      if other < lanes {
+        turns_to_win(game, level, other) is none and not draws(game, level, other)
+      }
+    }
+  }
+}
+
+pub spec fn is_right(hint: Hint, game: Game, level: Level) -> Bool {
+  is_best_of(hint, game, level, lane_count)
+}
+
+pub spec fn has_win_in_sight(game: Game, level: Level) -> Bool {
+  any lane: Lane { turns_to_win(game, level, lane) is not none }
+}
+
+pub spec fn is_last_win(last: LastWin, games: [Game], level: Level) -> Bool {
+  0 <= last.turn < games.size
+    and turns_to_win(games[last.turn], level, last.lane) is some(turns)
+    and is_best_win(games[last.turn], level, last.lane, turns)
+    and every later in last.turn + 1..games.size { not has_win_in_sight(games[later], level) }
+}
+
+spec fn is_best_win(game: Game, level: Level, lane: Lane, turns: Int) -> Bool {
+  every other: Lane {
+    if turns_to_win(game, level, other) is some(others) { (turns, lane) <= (others, other) }
+  }
+}
+
+// From here, every hint names a lane, and following them wins within this many turns.
+spec fn hints_win(game: Game, level: Level, turns: Int) -> Bool {
+  decreases turns
+
+  if game.outcome() is some(outcome) { return turns >= 0 and outcome.winner == :you }
+  turns > 0 and every hint: Hint {
+    if is_right(hint, game, level) {
+      hint is :win(lane, _)
+        and deal.after_round(game, level, lane) is some(next)
+        and hints_win(next, level, turns - 1)
+    }
+  }
+}
+
+// From here, every hint names a lane, and following them doesn't lose.
+spec fn hints_hold(game: Game, level: Level) -> Bool {
+  decreases closing_time - game.minutes
+
+  if game.outcome() is some(outcome) { return outcome.winner != :maureen }
+  every hint: Hint {
+    if is_right(hint, game, level) {
+      lane_named(hint) is some(lane)
+        and deal.after_round(game, level, lane) is some(next)
+        and hints_hold(next, level)
+    }
+  }
+}
+
+spec fn lane_named(hint: Hint) -> Lane? {
+  match hint {
+    :win(lane, _) | :draw(lane) => lane
+    :nothing => none
+  }
+}
+
+// The stand-in's own choice is among the lanes that a hint pictures.
+proof fn stand_in_is_pictured(game: Game, level: Level) {
+  require game.outcome() is none and deal.played_out(game, Level.retired.planner, level) is not none
+  claim deal.choice(game, Level.retired.planner) is some(lane)
+    and end_by(game, level, lane) == deal.played_out(game, Level.retired.planner, level)
+}
+
+proof fn hints_match_a_win(game: Game, level: Level, turns: Int) {
+  require deal.played_out(game, Level.retired.planner, level) is some(end)
+    and end.outcome()?.winner == :you
+    and deal.turns_between(game, end) <= turns
+  claim hints_win(game, level, turns)
+  decreases closing_time - game.minutes
+
+  if game.outcome() is not none { return }
+  stand_in_is_pictured(game, level)
+  prove every hint: Hint {
+    if is_right(hint, game, level) {
+      hint is :win(lane, _)
+        and deal.after_round(game, level, lane) is some(next)
+        and hints_win(next, level, turns - 1)
+    }
+  } by {
+    if is_right(hint, game, level)
+        and hint is :win(lane, _)
+        and deal.after_round(game, level, lane) is some(next) {
+      hints_match_a_win(next, level, turns - 1)
+    }
+  }
+}
+
+proof fn hints_match_a_draw(game: Game, level: Level) {
+  require deal.played_out(game, Level.retired.planner, level) is some(end)
+    and end.outcome()?.winner != :maureen
+  claim hints_hold(game, level)
+  decreases closing_time - game.minutes
+
+  if game.outcome() is not none { return }
+  stand_in_is_pictured(game, level)
+  prove every hint: Hint {
+    if is_right(hint, game, level) {
+      lane_named(hint) is some(lane)
+        and deal.after_round(game, level, lane) is some(next)
+        and hints_hold(next, level)
+    }
+  } by {
+    if is_right(hint, game, level)
+        and lane_named(hint) is some(lane)
+        and deal.after_round(game, level, lane) is some(next) {
+      hints_match_a_draw(next, level)
+    }
+  }
+}
+
+pub proof fn a_hint_keeps_its_promise(hint: Hint, game: Game, level: Level) {
+  require is_right(hint, game, level)
+  claim if hint is :win(lane, turns) {
+    deal.after_round(game, level, lane) is some(next) and hints_win(next, level, turns - 1)
+  }
+
+  claim if hint is :draw(lane) {
+    deal.after_round(game, level, lane) is some(next) and hints_hold(next, level)
+  }
+
+  if hint is :win(lane, turns) and deal.after_round(game, level, lane) is some(next) {
+    hints_match_a_win(next, level, turns - 1)
+  }
+
+  if hint is :draw(lane) and deal.after_round(game, level, lane) is some(next) {
+    hints_match_a_draw(next, level)
+  }
+}
