@@ -167,3 +167,12 @@ pub proof fn a_hint_keeps_its_promise(hint: Hint, game: Game, level: Level) {
     hints_match_a_draw(next, level)
   }
 }
+
+pub proof fn stand_ins_win_is_in_sight(game: Game, level: Level) {
+  require game.outcome() is none and deal.stand_in_wins(game, Level.retired.planner, level)
+  claim has_win_in_sight(game, level)
+
+  stand_in_is_pictured(game, level)
+  prove deal.choice(game, Level.retired.planner) is some(lane)
+    and turns_to_win(game, level, lane) is not none
+}

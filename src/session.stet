@@ -72,6 +72,9 @@ pub type Session {
     replayed(first_of(@earlier, @visit), @level, @lanes[..turn]) == @earlier[turn]
   }
 
+  // The hints' stand-in wins the deal, so there's always a win to go back to.
+  claim deal.stand_in_wins(first_of(@earlier, @visit).game, Level.retired.planner, @level)
+
   // The deal stays the same, and Maureen stays at the level that you chose.
   claim every method {
     @level == old @level and first_of(@earlier, @visit) == first_of(old @earlier, old @visit)
@@ -213,6 +216,7 @@ pub fn Session.respond(edit self, line: Str) -> List<Text> {
   claim @hints_asked == old @hints_asked + if parse_command(line) == :hint { 1 } else { 0 }
   claim @seed == old @seed and @winning_lanes == old @winning_lanes
   claim if parse_command(line) == :board { result == board.draw(before) }
+  claim if parse_command(line) == :hint { starts_with_hint(result, before, @level) }
   claim @has_quit == (parse_command(line) == :quit)
 
   command = parse_command(line) else return ["Unexpected item in the typing area.", commands]
@@ -272,6 +276,9 @@ fn Session.undo(edit self, count: UndoCount) -> List<Text> {
 }
 
 fn Session.advice(self) -> List<Text> {
+  proved require @visit.game.outcome() is none
+  claim starts_with_hint(result, @visit.game, @level)
+
   found = hint.find(@visit.game, @level)
   var lines: List<Text> = [narration.describe_hint(found)]
   if found is not :win(_, _) {
@@ -282,9 +289,17 @@ fn Session.advice(self) -> List<Text> {
   lines
 }
 
-// A deal is only kept if the hints' stand-in wins it, so there's always a win at the first turn.
 fn Session.last_win(self) -> LastWin {
-  hint.last_win(@earlier.map(it => it.game), @level) else panic("a deal starts with a win in sight")
+  proved require @visit.game.outcome()?.winner != :you
+  proved require not hint.has_win_in_sight(@visit.game, @level)
+  claim hint.is_last_win(result, @earlier.map(it => it.game), @level)
+
+  games = @earlier.map(it => it.game)
+  proof hint.stand_ins_win_is_in_sight(first_of(@earlier, @visit).game, @level)
+
+  // So the panic can't happen.
+  prove games.size > 0 and hint.has_win_in_sight(games[0], @level)
+  hint.last_win(games, @level) else panic("a deal starts with a win in sight")
 }
 
 fn Session.describe_last_win(self, last: LastWin) -> Text {
@@ -326,6 +341,11 @@ spec fn is_round(before: Game, lane: Lane, level: Level, after: Game) -> Bool {
 spec fn is_as_rehearsed(before: Game, lane: Lane, level: Level, after: Game) -> Bool {
   opaque
   deal.after_round(before, level, lane) == after
+}
+
+spec fn starts_with_hint(lines: [Text], game: Game, level: Level) -> Bool {
+  opaque
+  lines.first() == narration.describe_hint(hint.find(game, level))
 }
 
 spec fn ends_with_board(lines: [Text], game: Game) -> Bool {
