@@ -94,8 +94,6 @@ pub fn play_out(take start: Game, stand_in: Planner, level: Level) -> Rehearsal 
   while game.outcome() is none {
     invariant after_rounds(old start, level, lanes) == game
     invariant played_out(old start, stand_in, level) == played_out(game, stand_in, level)
-    invariant lanes.size == turns_between(old start, game) and game.minutes >= old start.minutes
-    invariant game.outcome() is not none or (game.mover() == :you and (old start).mover() == :you)
     decreases closing_time - game.minutes
 
     lane = stand_in.choose(game)

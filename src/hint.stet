@@ -12,8 +12,7 @@ pub type Hint = win(lane: Lane, turns: Int) | draw(lane: Lane) | nothing
 // This plays your side. It only looks so far ahead, so a hint can miss a win.
 const stand_in = Level.retired.planner
 
-// What comes of joining this lane, if Maureen is at this level and the stand-in takes over from
-// you.
+// What comes of joining this lane, if the stand-in then takes over from you.
 fn prospect(game: Game, level: Level, lane: Lane) -> Hint {
   claim match result {
     :win(named, turns) => named == lane and turns_to_win(game, level, lane) == turns
@@ -44,6 +43,7 @@ pub fn find(game: Game, level: Level) -> Hint {
 
   var best = Hint.nothing
   for lane in 0..lane_count {
+    // The proof finds this by itself, but it's the reason why the result is right.
     invariant is_best_of(best, game, level, lane)
 
     candidate = prospect(game, level, lane)
@@ -62,8 +62,6 @@ pub fn last_win(games: [Game], level: Level) -> LastWin? {
   claim if result is some(last) { is_last_win(last, games, level) }
 
   for turn, game in reverse games {
-    invariant every later in turn..games.size { not has_win_in_sight(games[later], level) }
-
     if find(game, level) is :win(lane, _) { return LastWin { turn, lane } }
   }
 

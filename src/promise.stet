@@ -95,7 +95,8 @@ spec fn lane_named(hint: Hint) -> Lane? {
   }
 }
 
-// The stand-in's own choice is among the lanes that a hint pictures.
+// The stand-in's own choice is among the lanes that a hint pictures. So each hint is at least as
+// good as the rest of the game that the one before it pictured.
 proof fn stand_in_is_pictured(game: Game, level: Level) {
   require game.outcome() is none and deal.played_out(game, Level.retired.planner, level) is not none
   claim deal.choice(game, Level.retired.planner) is some(lane)
@@ -133,7 +134,6 @@ proof fn hints_match_a_draw(game: Game, level: Level) {
   decreases closing_time - game.minutes
 
   if game.outcome() is not none { return }
-  stand_in_is_pictured(game, level)
   prove every hint: Hint {
     if is_right(hint, game, level) {
       lane_named(hint) is some(lane)
@@ -171,8 +171,4 @@ pub proof fn a_hint_keeps_its_promise(hint: Hint, game: Game, level: Level) {
 pub proof fn stand_ins_win_is_in_sight(game: Game, level: Level) {
   require game.outcome() is none and deal.stand_in_wins(game, Level.retired.planner, level)
   claim has_win_in_sight(game, level)
-
-  stand_in_is_pictured(game, level)
-  prove deal.choice(game, Level.retired.planner) is some(lane)
-    and turns_to_win(game, level, lane) is not none
 }
