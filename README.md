@@ -20,11 +20,14 @@ and the household with fewer items left wins. Your receipt itemizes your waiting
     stet build
     tmp/main
     tmp/main --level retired --seed 7
+    tmp/main --level retired --seed 7 --moves 212
 
 | Type | To |
 |-|-|
 | `1` to `5` | join that lane |
 | `try 3` | see what joining lane 3 would do, without moving |
+| `undo`, `undo 3` | take back your last move, or your last three, with Maureen's replies |
+| `hint` | be told a lane that wins or draws from here, or where the last win in sight was |
 | `board`, `help` | see the store, or the rules, again |
 | `spoiler` | see lanes that win this deal from the start, since every deal can be won |
 | `quit` | leave, with your receipt |
@@ -36,6 +39,13 @@ and the household with fewer items left wins. Your receipt itemizes your waiting
 | `retired` | 8 moves | the same, and she has all day |
 
 The same `--seed` and `--level` give the same deal. The game prints both when it starts.
+`--moves 212` starts with those lanes already joined and answered. If you leave early, the game
+prints the options that carry it on. If you lose or draw, it says where the last win in sight was,
+and how to go back there.
+
+A hint pictures each lane that you may join, and then the rest of the game with a retired Maureen
+choosing your moves. She doesn't try everything, so **a hint can miss a win**, or a quicker one, or
+a draw. What it does promise, you get by following the hints.
 
 ## What's proved
 - A lane with you or Maureen in it never advances. Every other lane scans exactly one item from its
@@ -48,8 +58,19 @@ The same `--seed` and `--level` give the same deal. The game prints both when it
   at closing the one with fewer items does. That count is of every item in the household's queued
   carts. It's zero just when the household is out, and no move raises it.
 - Typing the number of any lane but your own plays your move, then Maureen's at her level unless
-  yours ended the game, and nothing else. The answer ends with the board for that position. Any
-  other line leaves the game as it was.
+  yours ended the game, and nothing else. The answer ends with the board for that position. An
+  undo takes back just the moves that it asks for, or none if you haven't made that many. Any other
+  line leaves the game as it was. Reading the words `undo N` and `hint` is only tested.
+- However you got here, by typing, undoing, asking for hints or `--moves`, the position and the
+  record of its turns, announcements included, are what typing only the moves that stand would give.
+- `--moves` plays its lanes in order, and stops only at the first that can't be played. It gives
+  that move's number.
+- Of the games that it pictures, a hint picks the quickest win, or else a draw, in the lowest lane.
+- A hint keeps its promise. If it finds a win in N turns and you keep following hints, you win
+  within N. If it finds a draw, you don't lose.
+- When a hint finds no win, or you lose or draw, there's always an earlier turn at which a hint finds
+  one. The game finds the latest, and that hint's lane. The time, the `undo` and the `--moves` that
+  it then prints are only tested.
 - An imagined move follows the same rules, and comes out as the real one does. That `try` shows
   you the move you asked for is only tested.
 - At every level, Maureen picks the lane that a search of every line, to her depth, would pick.
@@ -74,7 +95,11 @@ proved that no deal skips this, and that the lanes which won there also win in t
   their verdicts, and the totals on their receipts.
 - The announcements and the rest of the receipt say what happened, and `spoiler` prints the lanes
   that win.
-- The deal and level that a game prints play it again.
+- The deal and level that a game prints play it again, and the moves that it prints carry it on.
+- The words of each hint, and of the way back to the last win, agree with a plain version all through
+  a game. The receipt covers only the moves that stand, and counts moves returned and hints.
+- Answers are quick. The slowest of 4,000 careless games at `retired` took about a second to deal,
+  replay and search for its last win.
 - The two households have the same carts.
 - One short-sighted stand-in for each level doesn't win its deals. Other careless play sometimes
   does (see NOTES.md).
