@@ -1,7 +1,8 @@
 # Notes
 
 ## Open questions about the spec
-- **What should `--moves` do without `--seed`?** For now it plays those lanes on a new, random deal.
+- **Should hints know about `--tiebreak`?** Its ticket doesn't mention them. For now they do, since
+  otherwise "You can get a draw" could lead to a loss, against rule 7.
 
 ## Rules that must always hold
 1. The lane I stand in never advances, and nor does Maureen's. Every other lane scans one item.
@@ -13,7 +14,10 @@
 6. However I got here, by typing, undoing, asking for hints or `--moves`, the game is exactly as if
    I had typed only the moves that stand, apart from the receipt's MOVES RETURNED and HINTS.
 7. A hint keeps its promise. If it says I can win in N turns and I keep following hints, I win
-   within N. If it says draw, I don't lose.
+   within N. If it says draw, I don't lose. That holds with `--tiebreak` too.
+8. `--tiebreak` never changes who wins a game that wouldn't have been a draw.
+9. With it, a tie goes to whoever caused fewer managers.
+10. Without it, every game with a seed prints just what it did before there was such an option.
 
 ## Other rules
 ### The game
@@ -23,7 +27,10 @@
 - Either of you may join an empty lane.
 - The back half of an odd queue is the smaller half, so whoever is at the register stays.
 - The shortest queue has the fewest shoppers among the other four. A tie goes to the lowest number.
-- It's a draw if both households finish on one scan, or have as many items left at closing.
+- It's a tie if both households finish on one scan, or have as many items left at closing. That's a
+  draw, unless `--tiebreak` is on and one of you has caused fewer managers.
+- You cause a manager by joining the other's lane, even if there's nothing to halve.
+- Deals, Maureen's play, `spoiler`, the board and the receipt take no notice of `--tiebreak`.
 - Maureen uses no chance, so she always answers a position in the same way.
 - A deal is thrown away if its level's stand-in would win it. That looks one move ahead, or two at
   `retired`, and judges a position as Maureen does at that level.
@@ -42,13 +49,18 @@
 - A hint pictures joining each lane and finishing the game, with Maureen at her level and you
   choosing as a retired Maureen would. It names the win that takes fewest of your turns, counting
   this one, and then the lowest lane. With no win, it names the lowest lane that draws.
+- With `--tiebreak`, a pictured game that ends in a tie counts as the win, loss or draw that it would
+  really be. The moves that are pictured are the same, since a retired Maureen doesn't care about ties.
 - A hint that sees no win also gives the last win in sight, and the `undo` that goes back to it.
   That's the latest earlier turn at which a hint would have promised a win, with its lane.
 - `--moves` starts with those lanes joined and answered, and `undo` can take them back. The opening
   says "You've been here since 8:30." and shows only the latest board. An empty list is the same as
   none.
+- `--moves` without `--seed` is refused before its moves are looked at, unless the list is empty. The
+  error names `--seed`, and nothing goes to standard output.
 - `--moves` is refused for a character that isn't 1 to 5, a lane you're already in, or a move after
   the end. The error names the first, as in "move 2", and nothing goes to standard output.
+- With `--tiebreak`, the rules in the opening and in `help` end with a line about ties.
 - No answer takes over about two seconds.
 
 ### The end
@@ -61,4 +73,8 @@
   count this run only, and `undo` lowers neither.
 - An unfinished game with any moves standing ends with the options that carry it on. A loss or a
   draw ends with the last win in sight and, unless that was at 8:30, the options that go back to it.
+- With `--tiebreak`, a tie's verdict has a second line, with both counts of managers and the result.
+  What follows is as for any other win, loss or draw.
+- With it, each line of options ends with ` --tiebreak`, even past 80 columns. A hint's
+  `To go back, type "undo 2".` has no options, so it doesn't.
 - Ctrl-C ends the program at once, with no receipt.
