@@ -9,7 +9,7 @@ import ./session { BadMove, Session }
 data Options {
   level: Level = :attentive,  // how hard Maureen is to beat, from easiest to hardest
   seed: u32?,                 // play this deal again
-  moves: cli.AnyText?,        // start with these lanes already joined, as in 212
+  moves: cli.AnyText?,        // start that deal with these lanes already joined, as in 212
 }
 
 Options is cli.Cli {
@@ -24,12 +24,20 @@ fn print_paragraph(lines: [Text]) {
 
 fn main() -> u8 {
   options = cli.read<Options>("whichever") catch e { return cli.report(e) }
+  moves = options.moves?.text() else ""
+  if options.seed is none and not moves.is_empty() {
+    return io.report(
+      2,
+      "whichever: --moves needs --seed, since moves mean nothing on a random deal",
+    )
+  }
+
   seed = options.seed else u32(Random.below(1_000_000))
   var session = Session(options.level, seed) catch deal.NoDeal(_) {
     return io.report(1, "whichever: seed {seed} gives no fair deal. Try another.")
   }
 
-  session.carry_on(options.moves?.text() else "") catch BadMove(bad) {
+  session.carry_on(moves) catch BadMove(bad) {
     return io.report(2, "whichever: --moves: move {bad.number} {bad.problem.message}")
   }
 

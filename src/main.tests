@@ -182,9 +182,20 @@ test "--moves names its first bad move, and prints nothing else" with scenarios 
   })
 }
 
+test "--moves without --seed is refused, before its moves are looked at" with scenarios {
+  with_game(() => {
+    result = run_command("--moves {each("212", "1", "x", "' '")}", input: "2\n")
+    expect result.exit_code == 2 and result.stdout == ""
+    expect result.stderr
+      == "whichever: --moves needs --seed, since moves mean nothing on a random deal\n"
+  })
+}
+
 test "an empty list of moves is the same as none" with scenarios {
   with_game(() => {
     expect run_command("--seed 1 --moves ''") == run_command("--seed 1")
+    unseeded = run_command("--moves ''")
+    expect unseeded.exit_code == 0 and unseeded.stdout.contains("paused for the usual reasons")
   })
 }
 
