@@ -14,16 +14,24 @@ pub type Game {
   your_lane: Lane,
   maureens_lane: Lane,
   pub readonly minutes: Minutes,
+  your_managers: Int = 0,
+  maureens_managers: Int = 0,
 }
+  // A move causes one manager at most.
+  claim 0 <= @your_managers <= @minutes and 0 <= @maureens_managers <= @minutes
 
 pub type Ending = out | closing
 
-// There's no winner in a draw.
+// How the race ended, which is all that Maureen cares about. There's no winner in a tie.
 pub data Outcome { ending: Ending, winner: Side? }
+
+// What comes of a tie. It has no say in how the game is played, so a game doesn't hold one.
+pub type TieRule = draw | fewer_managers
 
 pub fn Game.new(take checkout: Checkout) -> Game {
   claim result.checkout == old checkout and result.minutes == 0
   claim result.mover() == :you and result.lane_of(:you) == 0 and result.lane_of(:maureen) == 4
+  claim every side: Side { result.managers_caused(side) == 0 }
 
   Game { checkout, your_lane: 0, maureens_lane: lane_count - 1, minutes: 0 }
 }
@@ -36,6 +44,14 @@ pub fn Game.lane_of(self, side: Side) -> Lane {
   match side {
     :you => @your_lane
     :maureen => @maureens_lane
+  }
+}
+
+// How many times this player has joined the other's lane.
+pub fn Game.managers_caused(self, side: Side) -> Int {
+  match side {
+    :you => @your_managers
+    :maureen => @maureens_managers
   }
 }
 
@@ -64,9 +80,28 @@ pub fn Game.outcome(self) -> Outcome? {
 }
 
 fn Game.leader(self) -> Side? {
-  yours = @checkout.items_left(:you)
-  hers = @checkout.items_left(:maureen)
+  side_with_fewer(@checkout.items_left(:you), @checkout.items_left(:maureen))
+}
+
+fn side_with_fewer(yours: Int, hers: Int) -> Side? {
   if yours < hers { :you } else if hers < yours { :maureen } else { none }
+}
+
+// Who has won, once any tie is settled. Returns none for a draw, and while the game goes on.
+pub fn Game.winner(self, tie_rule: TieRule) -> Side? {
+  spec is_tie = @outcome() is some(ended) and ended.winner is none
+
+  // A tiebreak never takes a win away, and never decides a game that isn't over.
+  claim if not is_tie or tie_rule == :draw { result == @outcome()?.winner }
+  claim if is_tie and tie_rule == :fewer_managers {
+    every side: Side {
+      (result == side) == (@managers_caused(side) < @managers_caused(side.rival))
+    }
+  }
+
+  outcome = try @outcome()
+  if outcome.winner is not none or tie_rule == :draw { return outcome.winner }
+  side_with_fewer(@your_managers, @maureens_managers)
 }
 
 // Whether whoever has the turn may join this lane.
@@ -81,6 +116,7 @@ pub spec fn is_move(before: Game, lane: Lane, after: Game) -> Bool {
   opaque
   before.outcome() is none
     and changes_lanes(before, lane, after)
+    and counts_managers(before, lane, after)
     and if after.your_lane == after.maureens_lane {
       any to: Lane {
         is_shortest_besides(before.checkout.queues, lane, to) and scans(before, lane, to, after)
@@ -98,6 +134,14 @@ spec fn changes_lanes(before: Game, lane: Lane, after: Game) -> Bool {
     and after.lane_of(mover.rival) == before.lane_of(mover.rival)
     and after.mover() == mover.rival
     and after.minutes == before.minutes + 1
+}
+
+// The mover causes a manager by joining the other's lane, whatever is in it. Nobody else does.
+spec fn counts_managers(before: Game, lane: Lane, after: Game) -> Bool {
+  every side: Side {
+    has_joined = side == before.mover() and lane == before.lane_of(side.rival)
+    after.managers_caused(side) == before.managers_caused(side) + if has_joined { 1 } else { 0 }
+  }
 }
 
 // Every lane without either player scans, once any manager has sent people to `sent_to`.
@@ -125,6 +169,7 @@ pub fn Game.play(edit self, lane: Lane) -> Transfer? {
   spec before = old @checkout.queues
 
   claim changes_lanes(old self, lane, self)
+  claim counts_managers(old self, lane, self)
 
   // The manager comes just when the two meet. Then every lane without either of them scans.
   claim (result is not none) == (@your_lane == @maureens_lane)
@@ -153,6 +198,11 @@ pub fn Game.play(edit self, lane: Lane) -> Transfer? {
   }
 
   transfer: Transfer? = if @your_lane == @maureens_lane {
+    match @mover() {
+      :you => @your_managers += 1
+      :maureen => @maureens_managers += 1
+    }
+
     @checkout.call_manager(lane)
   } else {
     none
@@ -178,6 +228,7 @@ pub proof fn a_move_has_one_result(before: Game, lane: Lane, one: Game, other: G
   require is_move(before, lane, one), is_move(before, lane, other)
   claim one.minutes == other.minutes
   claim every side: Side { one.lane_of(side) == other.lane_of(side) }
+  claim every side: Side { one.managers_caused(side) == other.managers_caused(side) }
   claim every each_lane: Lane {
     one.checkout.queues[each_lane] == other.checkout.queues[each_lane]
   }

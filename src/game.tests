@@ -32,6 +32,24 @@ test "the first household out wins, and a dead heat is a draw" {
   expect not game_of(position, [3]).allows(0)
 }
 
+test "joining the other's lane causes a manager, even with nothing to halve" {
+  game = game_of("| mom 4 | uncle 5 | |", [4, 3, 3])
+  expect game.managers_caused(:you) == 2 and game.managers_caused(:maureen) == 0
+}
+
+test "a tiebreak gives a tie to whoever caused fewer managers" {
+  (moves, winner): ([Lane; 2], Side?) = each(([3, 3], :you), ([4, 3], :maureen), ([3, 0], none))
+  game = game_of("| mom 2 | twin 2 | |", moves)
+  expect game.outcome() == Outcome { ending: :out, winner: none }
+  expect game.winner(:fewer_managers) == winner and game.winner(:draw) is none
+}
+
+test "managers don't decide a game that's won, or one that isn't over" (tie_rule: TieRule) {
+  expect game_of("| mom 1 | twin 2 | |", [4]).winner(tie_rule) == :you
+  expect game_of("| mom 3 | twin 2 | |", [3, 3]).winner(tie_rule) == :maureen
+  expect game_of("| mom 2 | twin 2 | |", [4]).winner(tie_rule) is none
+}
+
 // You keep returning to lane 1, so it scans just 14 items all evening, and never gets to these two.
 fn stalemate(last_two: Str) -> Outcome? {
   cycle: [Lane; 4] = [1, 3, 0, 4]

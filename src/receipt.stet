@@ -2,7 +2,7 @@
 import unicode
 import ./board { clock }
 import ./relatives { Relative, Side }
-import ./visit { Turn, Visit }
+import ./visit { Visit }
 
 const width = 42
 
@@ -39,10 +39,6 @@ fn household_rows(visit: Visit, side: Side) -> List<Text> {
   rows
 }
 
-fn managers_called(turns: [Turn]) -> Int {
-  turns.count(turn => turn.mover == :you and turn.transfer is not none)
-}
-
 pub fn print(visit: Visit, moves_returned: Int = 0, hints_asked: Int = 0) -> List<Text> {
   rule = "-".repeat(width)
   var rows: List<Text> = [
@@ -53,7 +49,7 @@ pub fn print(visit: Visit, moves_returned: Int = 0, hints_asked: Int = 0) -> Lis
   rows += waiting_rows(visit)
   rows += [row("TOTAL WAITING", in_minutes(visit.game.minutes)), rule]
   for side in Side.all { rows += household_rows(visit, side) }
-  rows.push(row("MANAGERS CAUSED", "{managers_called(visit.turns)}"))
+  rows.push(row("MANAGERS CAUSED", "{visit.game.managers_caused(:you)}"))
   if moves_returned > 0 { rows.push(row("MOVES RETURNED", "{moves_returned}")) }
   if hints_asked > 0 { rows.push(row("HINTS", "{hints_asked}")) }
   rows += [
