@@ -3,26 +3,28 @@ part promise
 
 import ./checkout { Lane, lane_count }
 import ./deal
-import ./game { Game, closing_time }
+import ./game { Game, TieRule, closing_time }
 import ./planner { Level }
 
 // A win's turns count this one.
 pub type Hint = win(lane: Lane, turns: Int) | draw(lane: Lane) | nothing
 
-// This plays your side. It only looks so far ahead, so a hint can miss a win.
+// This plays your side. It only looks so far ahead, and ignores managers caused, so a hint can miss
+// a win.
 const stand_in = Level.retired.planner
 
 // What comes of joining this lane, if the stand-in then takes over from you.
-fn prospect(game: Game, level: Level, lane: Lane) -> Hint {
+fn prospect(game: Game, level: Level, tie_rule: TieRule, lane: Lane) -> Hint {
   claim match result {
-    :win(named, turns) => named == lane and turns_to_win(game, level, lane) == turns
-    :draw(named) => named == lane and draws(game, level, lane)
-    :nothing => turns_to_win(game, level, lane) is none and not draws(game, level, lane)
+    :win(named, turns) => named == lane and turns_to_win(game, level, tie_rule, lane) == turns
+    :draw(named) => named == lane and draws(game, level, tie_rule, lane)
+    :nothing =>
+      turns_to_win(game, level, tie_rule, lane) is none and not draws(game, level, tie_rule, lane)
   }
 
   next = deal.after_round(game, level, lane) else return :nothing
   rest = deal.play_out(next, stand_in, level)
-  match rest.end.outcome()?.winner {
+  match rest.end.winner(tie_rule) {
     some(:you) => :win(lane, 1 + rest.lanes.size)
     some(:maureen) => :nothing
     none => :draw(lane)
@@ -38,15 +40,15 @@ fn Hint.beats(self, other: Hint) -> Bool {
 }
 
 // Returns the quickest win, or else a draw. A tie goes to the lowest lane.
-pub fn find(game: Game, level: Level) -> Hint {
-  claim is_right(result, game, level)
+pub fn find(game: Game, level: Level, tie_rule: TieRule) -> Hint {
+  claim is_right(result, game, level, tie_rule)
 
   var best = Hint.nothing
   for lane in 0..lane_count {
     // The proof finds this by itself, but it's the reason why the result is right.
-    invariant is_best_of(best, game, level, lane)
+    invariant is_best_of(best, game, level, tie_rule, lane)
 
-    candidate = prospect(game, level, lane)
+    candidate = prospect(game, level, tie_rule, lane)
     if candidate.beats(best) { best = candidate }
   }
 
@@ -57,12 +59,12 @@ pub fn find(game: Game, level: Level) -> Hint {
 pub data LastWin { turn: Int, lane: Lane }
 
 // Returns the last of these games in which a hint promises a win, and the lane that it names.
-pub fn last_win(games: [Game], level: Level) -> LastWin? {
-  claim (result is none) == every game in games { not has_win_in_sight(game, level) }
-  claim if result is some(last) { is_last_win(last, games, level) }
+pub fn last_win(games: [Game], level: Level, tie_rule: TieRule) -> LastWin? {
+  claim (result is none) == every game in games { not has_win_in_sight(game, level, tie_rule) }
+  claim if result is some(last) { is_last_win(last, games, level, tie_rule) }
 
   for turn, game in reverse games {
-    if find(game, level) is :win(lane, _) { return LastWin { turn, lane } }
+    if find(game, level, tie_rule) is :win(lane, _) { return LastWin { turn, lane } }
   }
 
   none

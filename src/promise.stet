@@ -6,84 +6,89 @@ spec fn end_by(game: Game, level: Level, lane: Lane) -> Game? {
   deal.played_out(try deal.after_round(game, level, lane), Level.retired.planner, level)
 }
 
-spec fn turns_to_win(game: Game, level: Level, lane: Lane) -> Int? {
+spec fn turns_to_win(game: Game, level: Level, tie_rule: TieRule, lane: Lane) -> Int? {
   end = try end_by(game, level, lane)
-  if end.outcome()?.winner == :you { deal.turns_between(game, end) } else { none }
+  if end.winner(tie_rule) == :you { deal.turns_between(game, end) } else { none }
 }
 
-spec fn draws(game: Game, level: Level, lane: Lane) -> Bool {
-  end_by(game, level, lane) is some(end) and end.outcome()?.winner is none
+spec fn draws(game: Game, level: Level, tie_rule: TieRule, lane: Lane) -> Bool {
+  end_by(game, level, lane) is some(end) and end.winner(tie_rule) is none
 }
 
 // Whether this is the hint to give, out of the first `lanes` lanes.
-spec fn is_best_of(hint: Hint, game: Game, level: Level, lanes: Int) -> Bool {
+spec fn is_best_of(hint: Hint, game: Game, level: Level, tie_rule: TieRule, lanes: Int) -> Bool {
   match hint {
     :win(lane, turns) => lane < lanes
-      and turns_to_win(game, level, lane) == turns
+      and turns_to_win(game, level, tie_rule, lane) == turns
       and every other: Lane {
-        if other < lanes and turns_to_win(game, level, other) is some(others) {
+        if other < lanes and turns_to_win(game, level, tie_rule, other) is some(others) {
           (turns, lane) <= (others, other)
         }
       }
-    :draw(lane) => lane < lanes and draws(game, level, lane) and every other: Lane {
+    :draw(lane) => lane < lanes and draws(game, level, tie_rule, lane) and every other: Lane {
       if other < lanes {
-        turns_to_win(game, level, other) is none
-          and (other >= lane or not draws(game, level, other))
+        turns_to_win(game, level, tie_rule, other) is none
+          and (other >= lane or not draws(game, level, tie_rule, other))
       }
     }
     :nothing => every other: Lane {
       if other < lanes {
-        turns_to_win(game, level, other) is none and not draws(game, level, other)
+        turns_to_win(game, level, tie_rule, other) is none
+          and not draws(game, level, tie_rule, other)
       }
     }
   }
 }
 
-pub spec fn is_right(hint: Hint, game: Game, level: Level) -> Bool {
-  is_best_of(hint, game, level, lane_count)
+pub spec fn is_right(hint: Hint, game: Game, level: Level, tie_rule: TieRule) -> Bool {
+  is_best_of(hint, game, level, tie_rule, lane_count)
 }
 
-pub spec fn has_win_in_sight(game: Game, level: Level) -> Bool {
-  any lane: Lane { turns_to_win(game, level, lane) is not none }
+pub spec fn has_win_in_sight(game: Game, level: Level, tie_rule: TieRule) -> Bool {
+  any lane: Lane { turns_to_win(game, level, tie_rule, lane) is not none }
 }
 
-pub spec fn is_last_win(last: LastWin, games: [Game], level: Level) -> Bool {
+pub spec fn is_last_win(last: LastWin, games: [Game], level: Level, tie_rule: TieRule) -> Bool {
   0 <= last.turn < games.size
-    and turns_to_win(games[last.turn], level, last.lane) is some(turns)
-    and is_best_win(games[last.turn], level, last.lane, turns)
-    and every later in last.turn + 1..games.size { not has_win_in_sight(games[later], level) }
+    and turns_to_win(games[last.turn], level, tie_rule, last.lane) is some(turns)
+    and is_best_win(games[last.turn], level, tie_rule, last.lane, turns)
+    and every later in last.turn + 1..games.size {
+      not has_win_in_sight(games[later], level, tie_rule)
+    }
 }
 
-spec fn is_best_win(game: Game, level: Level, lane: Lane, turns: Int) -> Bool {
+spec fn is_best_win(game: Game, level: Level, tie_rule: TieRule, lane: Lane, turns: Int) -> Bool {
   every other: Lane {
-    if turns_to_win(game, level, other) is some(others) { (turns, lane) <= (others, other) }
+    if turns_to_win(game, level, tie_rule, other) is some(others) {
+      (turns, lane) <= (others, other)
+    }
   }
 }
 
 // From here, every hint names a lane, and following them wins within this many turns.
-spec fn hints_win(game: Game, level: Level, turns: Int) -> Bool {
+spec fn hints_win(game: Game, level: Level, tie_rule: TieRule, turns: Int) -> Bool {
   decreases turns
 
-  if game.outcome() is some(outcome) { return turns >= 0 and outcome.winner == :you }
+  if game.outcome() is not none { return turns >= 0 and game.winner(tie_rule) == :you }
   turns > 0 and every hint: Hint {
-    if is_right(hint, game, level) {
+    if is_right(hint, game, level, tie_rule) {
       hint is :win(lane, _)
         and deal.after_round(game, level, lane) is some(next)
-        and hints_win(next, level, turns - 1)
+        and hints_win(next, level, tie_rule, turns - 1)
     }
   }
 }
 
 // From here, every hint names a lane, and following them doesn't lose.
-spec fn hints_hold(game: Game, level: Level) -> Bool {
+spec fn hints_hold(game: Game, level: Level, tie_rule: TieRule) -> Bool {
   decreases closing_time - game.minutes
 
-  if game.outcome() is some(outcome) { return outcome.winner != :maureen }
+  if game.outcome() is not none { return game.winner(tie_rule) != :maureen }
   every hint: Hint {
-    if is_right(hint, game, level) {
+    if is_right(hint, game, level, tie_rule) {
       lane_named(hint) is some(lane)
         and deal.after_round(game, level, lane) is some(next)
-        and hints_hold(next, level)
+        and hints_hold(next, level, tie_rule)
     }
   }
 }
@@ -103,72 +108,73 @@ proof fn stand_in_is_pictured(game: Game, level: Level) {
     and end_by(game, level, lane) == deal.played_out(game, Level.retired.planner, level)
 }
 
-proof fn hints_match_a_win(game: Game, level: Level, turns: Int) {
+proof fn hints_match_a_win(game: Game, level: Level, tie_rule: TieRule, turns: Int) {
   require deal.played_out(game, Level.retired.planner, level) is some(end)
-    and end.outcome()?.winner == :you
+    and end.winner(tie_rule) == :you
     and deal.turns_between(game, end) <= turns
-  claim hints_win(game, level, turns)
+  claim hints_win(game, level, tie_rule, turns)
   decreases closing_time - game.minutes
 
   if game.outcome() is not none { return }
   stand_in_is_pictured(game, level)
   prove every hint: Hint {
-    if is_right(hint, game, level) {
+    if is_right(hint, game, level, tie_rule) {
       hint is :win(lane, _)
         and deal.after_round(game, level, lane) is some(next)
-        and hints_win(next, level, turns - 1)
+        and hints_win(next, level, tie_rule, turns - 1)
     }
   } by {
-    if is_right(hint, game, level)
+    if is_right(hint, game, level, tie_rule)
         and hint is :win(lane, _)
         and deal.after_round(game, level, lane) is some(next) {
-      hints_match_a_win(next, level, turns - 1)
+      hints_match_a_win(next, level, tie_rule, turns - 1)
     }
   }
 }
 
-proof fn hints_match_a_draw(game: Game, level: Level) {
+proof fn hints_match_a_draw(game: Game, level: Level, tie_rule: TieRule) {
   require deal.played_out(game, Level.retired.planner, level) is some(end)
-    and end.outcome()?.winner != :maureen
-  claim hints_hold(game, level)
+    and end.winner(tie_rule) != :maureen
+  claim hints_hold(game, level, tie_rule)
   decreases closing_time - game.minutes
 
   if game.outcome() is not none { return }
   prove every hint: Hint {
-    if is_right(hint, game, level) {
+    if is_right(hint, game, level, tie_rule) {
       lane_named(hint) is some(lane)
         and deal.after_round(game, level, lane) is some(next)
-        and hints_hold(next, level)
+        and hints_hold(next, level, tie_rule)
     }
   } by {
-    if is_right(hint, game, level)
+    if is_right(hint, game, level, tie_rule)
         and lane_named(hint) is some(lane)
         and deal.after_round(game, level, lane) is some(next) {
-      hints_match_a_draw(next, level)
+      hints_match_a_draw(next, level, tie_rule)
     }
   }
 }
 
-pub proof fn a_hint_keeps_its_promise(hint: Hint, game: Game, level: Level) {
-  require is_right(hint, game, level)
+pub proof fn a_hint_keeps_its_promise(hint: Hint, game: Game, level: Level, tie_rule: TieRule) {
+  require is_right(hint, game, level, tie_rule)
   claim if hint is :win(lane, turns) {
-    deal.after_round(game, level, lane) is some(next) and hints_win(next, level, turns - 1)
+    deal.after_round(game, level, lane) is some(next)
+      and hints_win(next, level, tie_rule, turns - 1)
   }
 
   claim if hint is :draw(lane) {
-    deal.after_round(game, level, lane) is some(next) and hints_hold(next, level)
+    deal.after_round(game, level, lane) is some(next) and hints_hold(next, level, tie_rule)
   }
 
   if hint is :win(lane, turns) and deal.after_round(game, level, lane) is some(next) {
-    hints_match_a_win(next, level, turns - 1)
+    hints_match_a_win(next, level, tie_rule, turns - 1)
   }
 
   if hint is :draw(lane) and deal.after_round(game, level, lane) is some(next) {
-    hints_match_a_draw(next, level)
+    hints_match_a_draw(next, level, tie_rule)
   }
 }
 
-pub proof fn stand_ins_win_is_in_sight(game: Game, level: Level) {
+pub proof fn stand_ins_win_is_in_sight(game: Game, level: Level, tie_rule: TieRule) {
   require game.outcome() is none and deal.stand_in_wins(game, Level.retired.planner, level)
-  claim has_win_in_sight(game, level)
+  claim has_win_in_sight(game, level, tie_rule)
 }

@@ -279,7 +279,7 @@ fn Session.advice(self) -> List<Text> {
   proved require @visit.game.outcome() is none
   claim starts_with_hint(result, @visit.game, @level)
 
-  found = hint.find(@visit.game, @level)
+  found = hint.find(@visit.game, @level, :draw)
   var lines: List<Text> = [narration.describe_hint(found)]
   if found is not :win(_, _) {
     last = @last_win()
@@ -291,15 +291,15 @@ fn Session.advice(self) -> List<Text> {
 
 fn Session.last_win(self) -> LastWin {
   proved require @visit.game.outcome()?.winner != :you
-  proved require not hint.has_win_in_sight(@visit.game, @level)
-  claim hint.is_last_win(result, @earlier.map(it => it.game), @level)
+  proved require not hint.has_win_in_sight(@visit.game, @level, :draw)
+  claim hint.is_last_win(result, @earlier.map(it => it.game), @level, :draw)
 
   games = @earlier.map(it => it.game)
-  proof hint.stand_ins_win_is_in_sight(first_of(@earlier, @visit).game, @level)
+  proof hint.stand_ins_win_is_in_sight(first_of(@earlier, @visit).game, @level, :draw)
 
   // So the panic can't happen.
-  prove games.size > 0 and hint.has_win_in_sight(games[0], @level)
-  hint.last_win(games, @level) else panic("a deal starts with a win in sight")
+  prove games.size > 0 and hint.has_win_in_sight(games[0], @level, :draw)
+  hint.last_win(games, @level, :draw) else panic("a deal starts with a win in sight")
 }
 
 fn Session.describe_last_win(self, last: LastWin) -> Text {
@@ -345,7 +345,7 @@ spec fn is_as_rehearsed(before: Game, lane: Lane, level: Level, after: Game) -> 
 
 spec fn starts_with_hint(lines: [Text], game: Game, level: Level) -> Bool {
   opaque
-  lines.first() == narration.describe_hint(hint.find(game, level))
+  lines.first() == narration.describe_hint(hint.find(game, level, :draw))
 }
 
 spec fn ends_with_board(lines: [Text], game: Game) -> Bool {
