@@ -2,6 +2,7 @@
 import cli
 import io
 import ./deal
+import ./game { TieRule }
 import ./planner { Level }
 import ./session { BadMove, Session }
 
@@ -10,10 +11,11 @@ data Options {
   level: Level = :attentive,  // how hard Maureen is to beat, from easiest to hardest
   seed: u32?,                 // play this deal again
   moves: cli.AnyText?,        // start that deal with these lanes already joined, as in 212
+  tiebreak: Bool,             // give a tie to whichever of you has caused fewer managers
 }
 
 Options is cli.Cli {
-  level as "--level", seed as "--seed N", moves as "--moves LANES"
+  level as "--level", seed as "--seed N", moves as "--moves LANES", tiebreak as "--tiebreak"
 }
 
 fn print_paragraph(lines: [Text]) {
@@ -33,7 +35,8 @@ fn main() -> u8 {
   }
 
   seed = options.seed else u32(Random.below(1_000_000))
-  var session = Session(options.level, seed) catch deal.NoDeal(_) {
+  tie_rule: TieRule = if options.tiebreak { :fewer_managers } else { :draw }
+  var session = Session(options.level, seed, tie_rule) catch deal.NoDeal(_) {
     return io.report(1, "whichever: seed {seed} gives no fair deal. Try another.")
   }
 

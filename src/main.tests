@@ -229,6 +229,18 @@ test "moves that end the game get the verdict and the receipt, with no prompt" w
   })
 }
 
+test "--tiebreak adds its rule, and the options that a game prints keep it on" with scenarios {
+  rule = "- A tie goes to whichever of you has caused fewer managers."
+  with_game(() => {
+    result = run_command("--seed 7 --tiebreak", input: "help\n5\n")
+    expect result.stdout.count("fewer items left wins.\n{rule}\n\n") == 2
+    expect result.stdout.lines().last_items(2) == [
+      "This deal can be won. To try again, use --level attentive --seed 7 --tiebreak",
+      "To carry on, use --level attentive --seed 7 --moves 5 --tiebreak",
+    ]
+  })
+}
+
 const transcripts = embed "golden/"
 
 test "games with undos, hints and --moves print just what the owner asked for" with scenarios {

@@ -1,12 +1,12 @@
 // Puts what happens into words.
 import ./board { clock }
 import ./checkout { Transfer }
-import ./game { Outcome }
+import ./game { Ending, Game, Outcome, TieRule }
 import ./hint { Hint }
 import ./relatives { Relative }
 import ./visit { Turn }
 
-pub const rules = """
+const usual_rules = """
   Any line you join stops moving. Maureen has the same condition.
   Get your household (o) outside before hers (#). You are holding one lemon.
 
@@ -17,6 +17,13 @@ pub const rules = """
     the one with the fewest people, and then the lowest number.
   - The store closes at 9:00. Then the household with fewer items left wins.
   """
+
+pub fn rules(tie_rule: TieRule) -> Text {
+  match tie_rule {
+    :draw => usual_rules
+    :fewer_managers => "{usual_rules}\n- A tie goes to whichever of you has caused fewer managers."
+  }
+}
 
 // The two lanes that you and Maureen start in.
 pub const first_announcement = "\"Lanes 1 and 5 are paused for the usual reasons.\""
@@ -53,16 +60,33 @@ pub fn describe_turn(turn: Turn) -> List<Text> {
   lines
 }
 
-pub fn describe_outcome(outcome: Outcome) -> Str {
+table describe_tie(ending: Ending) -> Str {
+  :out     => "Both households reach the door together, and wedge."
+  :closing => "The store closes, with as many items left on each side."
+}
+
+pub fn describe_outcome(outcome: Outcome) -> Text {
   match (outcome.ending, outcome.winner) {
     (:out, some(:you)) => "Your household is out. You win. They leave without you."
     (:out, some(:maureen)) => "Her household is out. Maureen wins. She says it was nice to see you."
-    (:out, none) => "Both households reach the door together, and wedge. It's a draw."
+    (:out, none) => "{describe_tie(:out)} It's a draw."
     (:closing, some(:you)) => "The store closes. Your household has fewer items left. You win."
     (:closing, some(:maureen)) =>
       "The store closes. Her household has fewer items left. Maureen wins."
-    (:closing, none) => "The store closes, with as many items left on each side. It's a draw."
+    (:closing, none) => "{describe_tie(:closing)} It's a draw."
   }
+}
+
+// The verdict on a tie under the house rule, in two lines.
+pub fn describe_tiebreak(game: Game, ending: Ending) -> Text {
+  counts = "you {game.managers_caused(:you)}, Maureen {game.managers_caused(:maureen)}"
+  ruling = match game.winner(:fewer_managers) {
+    some(:you) => "You win."
+    some(:maureen) => "Maureen wins."
+    none => "It's a draw."
+  }
+
+  "{describe_tie(ending)}\nManagers caused: {counts}. {ruling}"
 }
 
 pub fn describe_hint(hint: Hint) -> Text {

@@ -3,7 +3,7 @@ import random
 import ./board
 import ./checkout { Lane, lane_count }
 import ./deal
-import ./game { Game, closing_time, is_move }
+import ./game { Game, TieRule, closing_time, is_move }
 import ./hint { LastWin }
 import ./narration
 import ./planner { Level }
@@ -55,6 +55,7 @@ pub type Session {
   visit: Visit,
   level: Level,
   seed: u32,
+  tie_rule: TieRule,
   winning_lanes: List<Lane>,
   lanes: List<Lane> = [],     // These are your moves that stand.
   earlier: List<Visit> = [],  // This is the visit as it was before each of them.
@@ -75,9 +76,11 @@ pub type Session {
   // The hints' stand-in wins the deal, so there's always a win to go back to.
   claim deal.stand_in_wins(first_of(@earlier, @visit).game, Level.retired.planner, @level)
 
-  // The deal stays the same, and Maureen stays at the level that you chose.
+  // The deal stays the same, and so do the level and the rule for ties that you chose.
   claim every method {
-    @level == old @level and first_of(@earlier, @visit) == first_of(old @earlier, old @visit)
+    @level == old @level
+      and @tie_rule == old @tie_rule
+      and first_of(@earlier, @visit) == first_of(old @earlier, old @visit)
   }
 
 spec fn first_of(earlier: [Visit], now: Visit) -> Visit { earlier.first() else now }
@@ -96,13 +99,13 @@ fn after_typing(visit: Visit, level: Level, lane: Lane) -> Visit? {
   next
 }
 
-pub fn Session.new(level: Level, seed: u32) -> Session {
+pub fn Session.new(level: Level, seed: u32, tie_rule: TieRule = :draw) -> Session {
   claim terminates
   claim if succeeds {
     result.level == level and result.seed == seed and result.visit.game.minutes == 0
   }
 
-  claim if succeeds { result.lanes.is_empty() }
+  claim if succeeds { result.tie_rule == tie_rule and result.lanes.is_empty() }
   claim if succeeds {
     deal.is_fresh(result.visit.game.checkout)
       and deal.lanes_win(result.visit.game, level, result.winning_lanes)
@@ -114,6 +117,7 @@ pub fn Session.new(level: Level, seed: u32) -> Session {
     visit: Visit(dealt.game, stoppages.schedule(edit rng)),
     level,
     seed,
+    tie_rule,
     winning_lanes: dealt.winning_lanes,
   }
 }
@@ -164,7 +168,7 @@ pub fn Session.opening(self) -> List<Text> {
   lines: List<Text> = [
     "WHICHEVER LINE YOU JOIN",
     "",
-    narration.rules,
+    narration.rules(@tie_rule),
     "",
     commands,
     "This is deal {@seed}. {maureen}",
@@ -216,7 +220,7 @@ pub fn Session.respond(edit self, line: Str) -> List<Text> {
   claim @hints_asked == old @hints_asked + if parse_command(line) == :hint { 1 } else { 0 }
   claim @seed == old @seed and @winning_lanes == old @winning_lanes
   claim if parse_command(line) == :board { result == board.draw(before) }
-  claim if parse_command(line) == :hint { starts_with_hint(result, before, @level) }
+  claim if parse_command(line) == :hint { starts_with_hint(result, before, @level, @tie_rule) }
   claim @has_quit == (parse_command(line) == :quit)
 
   command = parse_command(line) else return ["Unexpected item in the typing area.", commands]
@@ -235,7 +239,7 @@ pub fn Session.respond(edit self, line: Str) -> List<Text> {
     :spoiler => [
       "From the start, these lanes win: {@winning_lanes.map(lane => "{lane + 1}").join(" ")}",
     ]
-    :help => [narration.rules, "", commands]
+    :help => [narration.rules(@tie_rule), "", commands]
     :quit => {
       @has_quit = true
       []
@@ -277,9 +281,9 @@ fn Session.undo(edit self, count: UndoCount) -> List<Text> {
 
 fn Session.advice(self) -> List<Text> {
   proved require @visit.game.outcome() is none
-  claim starts_with_hint(result, @visit.game, @level)
+  claim starts_with_hint(result, @visit.game, @level, @tie_rule)
 
-  found = hint.find(@visit.game, @level, :draw)
+  found = hint.find(@visit.game, @level, @tie_rule)
   var lines: List<Text> = [narration.describe_hint(found)]
   if found is not :win(_, _) {
     last = @last_win()
@@ -290,16 +294,16 @@ fn Session.advice(self) -> List<Text> {
 }
 
 fn Session.last_win(self) -> LastWin {
-  proved require @visit.game.outcome()?.winner != :you
-  proved require not hint.has_win_in_sight(@visit.game, @level, :draw)
-  claim hint.is_last_win(result, @earlier.map(it => it.game), @level, :draw)
+  proved require @visit.game.winner(@tie_rule) != :you
+  proved require not hint.has_win_in_sight(@visit.game, @level, @tie_rule)
+  claim hint.is_last_win(result, @earlier.map(it => it.game), @level, @tie_rule)
 
   games = @earlier.map(it => it.game)
-  proof hint.stand_ins_win_is_in_sight(first_of(@earlier, @visit).game, @level, :draw)
+  proof hint.stand_ins_win_is_in_sight(first_of(@earlier, @visit).game, @level, @tie_rule)
 
   // So the panic can't happen.
-  prove games.size > 0 and hint.has_win_in_sight(games[0], @level, :draw)
-  hint.last_win(games, @level, :draw) else panic("a deal starts with a win in sight")
+  prove games.size > 0 and hint.has_win_in_sight(games[0], @level, @tie_rule)
+  hint.last_win(games, @level, @tie_rule) else panic("a deal starts with a win in sight")
 }
 
 fn Session.describe_last_win(self, last: LastWin) -> Text {
@@ -343,9 +347,9 @@ spec fn is_as_rehearsed(before: Game, lane: Lane, level: Level, after: Game) -> 
   deal.after_round(before, level, lane) == after
 }
 
-spec fn starts_with_hint(lines: [Text], game: Game, level: Level) -> Bool {
+spec fn starts_with_hint(lines: [Text], game: Game, level: Level, tie_rule: TieRule) -> Bool {
   opaque
-  lines.first() == narration.describe_hint(hint.find(game, level, :draw))
+  lines.first() == narration.describe_hint(hint.find(game, level, tie_rule))
 }
 
 spec fn ends_with_board(lines: [Text], game: Game) -> Bool {
@@ -379,17 +383,24 @@ fn play_round(edit visit: Visit, lane: Lane, level: Level) -> List<Text> {
 
 pub fn Session.farewell(self) -> List<Text> {
   claim if @visit.game.outcome() is some(outcome) {
-    result.first() == narration.describe_outcome(outcome)
+    result.first()
+      == if outcome.winner is none and @tie_rule == :fewer_managers {
+        narration.describe_tiebreak(@visit.game, outcome.ending)
+      } else {
+        narration.describe_outcome(outcome)
+      }
   }
 
-  verdict = match @visit.game.outcome() {
+  verdict: Text = match @visit.game.outcome() {
+    some(outcome) if outcome.winner is none and @tie_rule == :fewer_managers =>
+      narration.describe_tiebreak(@visit.game, outcome.ending)
     some(outcome) => narration.describe_outcome(outcome)
     none => "You put down the lemon and go. Your lane moves."
   }
 
   var lines: List<Text> = [verdict, ""]
   lines += receipt.print(@visit, @moves_returned, @hints_asked)
-  if @visit.game.outcome()?.winner == :you { return lines }
+  if @visit.game.winner(@tie_rule) == :you { return lines }
 
   lines += ["", "This deal can be won. To try again, use {@options([])}"]
   if @visit.game.outcome() is not none {
@@ -408,5 +419,6 @@ pub fn Session.farewell(self) -> List<Text> {
 // The command line that starts this deal with these lanes already joined.
 fn Session.options(self, lanes: [Lane]) -> Text {
   moves = if lanes.is_empty() { "" } else { " --moves {lanes.map(lane => "{lane + 1}").join("")}" }
-  "--level {@level.name} --seed {@seed}{moves}"
+  tiebreak = if @tie_rule == :fewer_managers { " --tiebreak" } else { "" }
+  "--level {@level.name} --seed {@seed}{moves}{tiebreak}"
 }

@@ -138,8 +138,8 @@ test "what try says comes next is what does, for every lane all through a game" 
 }
 
 // A session in which just these lanes have been typed, as in "212".
-fn typed(level: Level, seed: u32, lanes: Str) -> Session {
-  var session = Session(level, seed)
+fn typed(level: Level, seed: u32, lanes: Str, tie_rule: TieRule = :draw) -> Session {
+  var session = Session(level, seed, tie_rule)
   for lane in lanes.chars { _ = session.respond("{lane}") }
   session
 }
@@ -219,6 +219,19 @@ test "there are no moves to go back to if the last win was at the start" {
     "This deal can be won. To try again, use --level attentive --seed 4",
     "The last win in sight was at 8:30, by lane 5.",
   ]
+}
+
+test "a tie at the door or at closing is a draw, unless the tiebreak settles it" {
+  (level, seed, lanes, tie): (Level, u32, Str, Str) = each(
+    (:attentive, 18, "21215431531", "Both households reach the door together, and wedge."),
+    (:distracted, 3, "213123531313231", "The store closes, with as many items left on each side."),
+  )
+  drawn = typed(level, seed, lanes).farewell()
+  expect drawn[0] == "{tie} It's a draw." and drawn.any(line => line.contains("try again"))
+
+  won = typed(level, seed, lanes, :fewer_managers).farewell()
+  expect won[0] == "{tie}\nManagers caused: you 2, Maureen 3. You win."
+  expect not won.any(line => line.contains("try again"))
 }
 
 // The first line of a hint, worked out from the rule's words by playing each lane in a real
