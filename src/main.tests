@@ -243,6 +243,14 @@ test "--tiebreak adds its rule, and the options that a game prints keep it on" w
 
 const transcripts = embed "golden/"
 
+fn check_transcript(name: Str, options: Str, input: Str) {
+  (_, expected) = transcripts.first_where(it => it.0 == name) else panic("{name} is missing")
+  with_game(() => {
+    result = run_command(options, input: input)
+    expect result.exit_code == 0 and result.stdout == expected.utf8_lossy()
+  })
+}
+
 test "games with undos, hints and --moves print just what the owner asked for" with scenarios {
   (name, options, input) = each(
     ("undo.txt", "--level attentive --seed 0", "undo\n2\n1\nundo 3\nu\n1\nundo 0\nUNDO 2\nquit\n"),
@@ -260,9 +268,18 @@ test "games with undos, hints and --moves print just what the owner asked for" w
     ("lost_from_the_start.txt", "--level attentive --seed 4 --moves 213132323", "2\n"),
     ("draw.txt", "--level distracted --seed 6 --moves 53231431512", "hint\n3\n"),
   )
-  (_, expected) = transcripts.first_where(it => it.0 == name) else panic("{name} is missing")
-  with_game(() => {
-    result = run_command(options, input: input)
-    expect result.exit_code == 0 and result.stdout == expected.utf8_lossy()
-  })
+  check_transcript(name, options, input)
+}
+
+test "games with --tiebreak print just what the owner asked for" with scenarios {
+  (name, options, input) = each(
+    ("tie_won.txt", "--level retired --seed 11 --moves 4141414535", "1\n"),
+    ("tie_lost.txt", "--level attentive --seed 16 --moves 41315252121", ""),
+    ("tie_drawn.txt", "--level attentive --seed 12 --moves 52513141313", "1\n"),
+    ("tie_at_closing.txt", "--level distracted --seed 3 --moves 21312353131323", "1\n"),
+    ("tie_after_undo.txt", "--level attentive --seed 18 --moves 21215431", "5\nundo\n5\n3\n1\n"),
+    ("tiebreak_not_needed.txt", "--level attentive --seed 6 --moves 52542323212", ""),
+    ("tiebreak_unfinished.txt", "--level attentive --seed 7", "help\n5\nspoiler\nquit\n"),
+  )
+  check_transcript(name, "{options} --tiebreak", input)
 }
