@@ -78,6 +78,7 @@ type Onlooker {
   your_lanes: List<Int> = [],
   held_up: List<Relative> = [],  // There's an entry for each minute in your lane.
   managers_caused: Int = 0,
+  her_managers: Int = 0,
 }
 
 // Returns the board whose heading is the first of these lines.
@@ -93,6 +94,7 @@ fn Onlooker.see_move(edit self, side: Side, lane: Int) {
   expect (side == :you) == (@model.moves % 2 == 0)
   if side == :you { @your_lanes.push(lane) }
   if side == :you and lane == @model.other_at { @managers_caused += 1 }
+  if side == :maureen and lane == @model.other_at { @her_managers += 1 }
   @model.join(lane)
   @held_up += @model.people(@your_lanes[@your_lanes.size - 1])
 }
@@ -239,6 +241,60 @@ test "--tiebreak adds its rule, and the options that a game prints keep it on" w
       "To carry on, use --level attentive --seed 7 --moves 5 --tiebreak",
     ]
   })
+}
+
+// Plays a whole game with and without --tiebreak, and checks that they differ only as they should,
+// up to the end of the receipt. Returns whether it was a tie.
+fn compare_tiebreak(options: Str, input: Str) -> Bool {
+  usual = run_command(options, input: input).stdout
+  seen = watch(usual.lines().map(line => copy line))
+  expect seen.model.is_over()
+
+  rule = "- A tie goes to whichever of you has caused fewer managers."
+  var expected = usual.replace("items left wins.\n", "items left wins.\n{rule}\n")
+  is_tie = seen.model.items(:you) == seen.model.items(:maureen)
+  if is_tie {
+    (yours, hers) = (seen.managers_caused, seen.her_managers)
+    ruling = if yours < hers {
+      "You win."
+    } else if yours > hers {
+      "Maureen wins."
+    } else {
+      "It's a draw."
+    }
+
+    expected =
+      expected.replace(" It's a draw.", "\nManagers caused: you {yours}, Maureen {hers}. {ruling}")
+  }
+
+  printed = run_command("{options} --tiebreak", input: input).stdout
+  expect printed.cut_text("\nThis deal can").0 == expected.cut_text("\nThis deal can").0
+  expect printed.contains("To try again") == not printed.contains("You win")
+  is_tie
+}
+
+test "--tiebreak changes no deal, move, board, spoiler or receipt" (seed: u32) with scenarios {
+  set_time_limit(120s)
+  var rng = random.new(seed), input = "spoiler\n", lane = 0
+  for _ in 0..15 {
+    lane = (lane + 1 + rng.below(4)) % 5
+    input.add("try {lane + 1}\n{lane + 1}\n")
+  }
+
+  with_game(() => {
+    _ = compare_tiebreak("--level distracted --seed {seed}", input)
+  })
+}
+
+// Random games seldom tie.
+test "a printed tie goes to whoever was seen to cause fewer managers" with scenarios {
+  (options, lanes) = each(
+    ("--level distracted --seed 6", "5 3 2 3 5 3 1 2 3 1 5"),
+    ("--level attentive --seed 61", "3 4 3 5 3 1 2 3 4 3 2 3 4"),
+    ("--level attentive --seed 133", "3 4 2 4 1 3 5 2 1 2 4"),
+    ("--level retired --seed 35", "4 1 5 1 3 1 2 1 2 1 3 4 2"),
+  )
+  with_game(() => { expect compare_tiebreak(options, lanes.replace(" ", "\n")) })
 }
 
 const transcripts = embed "golden/"

@@ -234,6 +234,30 @@ test "a tie at the door or at closing is a draw, unless the tiebreak settles it"
   expect not won.any(line => line.contains("try again"))
 }
 
+test "a hint's draw isn't one that the tiebreak would lose" {
+  expect typed(:attentive, 10, "54353412541").advice()[0] == "Join lane 2. You can get a draw."
+  var session = typed(:attentive, 10, "54353412541", :fewer_managers)
+  expect session.respond("hint")[0] == "Join lane 4. You can get a draw."
+}
+
+test "a win by the tiebreak can be the last win in sight" {
+  expect typed(:attentive, 31, "545415").advice()[1]
+    == "The last win in sight was at 8:38, by lane 2."
+  var session = typed(:attentive, 31, "545415", :fewer_managers)
+  expect session.respond("hint")[1] == "The last win in sight was at 8:40, by lane 3."
+  _ = session.respond("undo")
+  expect session.respond("hint") == ["Join lane 3. You can win in 8 turns."]
+}
+
+// Above zero if you've won. The managers are counted from the story, and not by the game.
+fn plain_lead(session: Session) -> Int {
+  store = session.visit.game.checkout
+  lead = store.items_left(:maureen) - store.items_left(:you)
+  if lead != 0 or session.tie_rule == :draw { return lead }
+  managers = session.visit.turns.filter(turn => turn.transfer is not none)
+  managers.count(turn => turn.mover == :maureen) - managers.count(turn => turn.mover == :you)
+}
+
 // The first line of a hint, worked out from the rule's words by playing each lane in a real
 // session.
 fn plain_hint(session: Session) -> Text {
@@ -246,9 +270,8 @@ fn plain_hint(session: Session) -> Text {
       turns += 1
     }
 
-    store = pictured.visit.game.checkout
-    if store.items_left(:you) < store.items_left(:maureen) { wins.push((turns, lane)) }
-    if store.items_left(:you) == store.items_left(:maureen) { draws.push(lane) }
+    if plain_lead(pictured) > 0 { wins.push((turns, lane)) }
+    if plain_lead(pictured) == 0 { draws.push(lane) }
   }
 
   match (wins.sorted().first(), draws.first()) {
@@ -261,7 +284,8 @@ fn plain_hint(session: Session) -> Text {
 
 test "all through a game, hints and the last win in sight agree with a plain version" (seed: u32) {
   set_time_limit(120s)
-  var rng = random.new(seed), session = Session(:distracted, seed)
+  tie_rule = each(TieRule.all)
+  var rng = random.new(seed), session = Session(:distracted, seed, tie_rule)
   var moves = "", last_win = "", moves_to_last_win = ""
   while not session.is_over() {
     expected = plain_hint(session)
@@ -280,11 +304,12 @@ test "all through a game, hints and the last win in sight agree with a plain ver
   }
 
   var ending = List<Text>()
-  if session.visit.game.outcome()?.winner != :you {
+  if plain_lead(session) <= 0 {
     options = "--level distracted --seed {seed}"
-    ending += ["", "This deal can be won. To try again, use {options}", last_win]
+    tiebreak = if tie_rule == :draw { "" } else { " --tiebreak" }
+    ending += ["", "This deal can be won. To try again, use {options}{tiebreak}", last_win]
     if moves_to_last_win != "" {
-      ending.push("To go back, use {options} --moves {moves_to_last_win}")
+      ending.push("To go back, use {options} --moves {moves_to_last_win}{tiebreak}")
     }
   }
 

@@ -35,3 +35,5 @@ grep -q 'move 10 ' error
 # every turn for the last win. It takes about a second. The limit leaves room for a busy machine.
 timeout 10 "$PROGRAM" --level retired --seed 40 --moves 4243545435 > out
 grep -q '^The last win in sight was at 8:30' out
+timeout 10 "$PROGRAM" --level retired --seed 40 --moves 4243545435 --tiebreak > out
+grep -q '^The last win in sight was at 8:30' out
