@@ -21,6 +21,7 @@ and the household with fewer items left wins. Your receipt itemizes your waiting
     tmp/main
     tmp/main --level retired --seed 7
     tmp/main --level retired --seed 7 --moves 212
+    tmp/main --level retired --tiebreak
 
 | Type | To |
 |-|-|
@@ -39,13 +40,18 @@ and the household with fewer items left wins. Your receipt itemizes your waiting
 | `retired` | 8 moves | the same, and she has all day |
 
 The same `--seed` and `--level` give the same deal. The game prints both when it starts.
-`--moves 212` starts with those lanes already joined and answered. If you leave early, the game
-prints the options that carry it on. If you lose or draw, it says where the last win in sight was,
-and how to go back there.
+`--moves 212`, which needs `--seed`, starts with those lanes already joined and answered. If you
+leave early, the game prints the options that carry it on. If you lose or draw, it says where the
+last win in sight was, and how to go back there.
+
+`--tiebreak` is a house rule. A game that would be a draw, at the door or at closing, goes to
+whichever of you has caused fewer managers. You cause one by joining the other's lane, even if
+there's nothing to halve. Equal counts are still a draw. Maureen doesn't care, and plays as usual.
 
 A hint pictures each lane that you may join, and then the rest of the game with a retired Maureen
 choosing your moves. She doesn't try everything, so **a hint can miss a win**, or a quicker one, or
-a draw. What it does promise, you get by following the hints.
+a draw. What it does promise, you get by following the hints. With `--tiebreak`, a hint counts a
+pictured tie as the win, loss or draw that it would really be.
 
 ## What's proved
 - A lane with you or Maureen in it never advances. Every other lane scans exactly one item from its
@@ -57,6 +63,10 @@ a draw. What it does promise, you get by following the hints.
 - The game ends just when a household is out or the store closes. The first household out wins, and
   at closing the one with fewer items does. That count is of every item in the household's queued
   carts. It's zero just when the household is out, and no move raises it.
+- A player's count of managers starts at zero, and goes up by one just when they join the other.
+- With `--tiebreak`, a tie goes to whoever caused fewer managers, and equal counts are a draw. It
+  changes the winner of no other game, and the same moves on the same deal make the same game with
+  or without it. Reading the option, and the verdict's words, are only tested.
 - Typing the number of any lane but your own plays your move, then Maureen's at her level unless
   yours ended the game, and nothing else. The answer ends with the board for that position. An
   undo takes back just the moves that it asks for, or none if you haven't made that many. Any other
@@ -67,7 +77,7 @@ a draw. What it does promise, you get by following the hints.
   that move's number.
 - Of the games that it pictures, a hint picks the quickest win, or else a draw, in the lowest lane.
 - A hint keeps its promise. If it finds a win in N turns and you keep following hints, you win
-  within N. If it finds a draw, you don't lose.
+  within N. If it finds a draw, you don't lose. That holds with or without `--tiebreak`.
 - When a hint finds no win, or you lose or draw, there's always an earlier turn at which a hint finds
   one. The game finds the latest, and that hint's lane. The time, the `undo` and the `--moves` that
   it then prints are only tested.
@@ -86,13 +96,16 @@ Each deal is played through to a win before it's offered, and is thrown away if 
 proved that no deal skips this, and that the lanes which won there also win in the real game.
 
 ## What's only tested
-- The whole position can be read back from the board: every shopper and item, both players' marks,
-  the STOPPED signs, the clock and the counts. `try` draws the position that its move makes, and
-  says whether Maureen would get a reply.
+- The position can be read back from the board: every shopper and item, both players' marks, the
+  STOPPED signs, the clock and the counts of items. Managers are announced as they come, but the
+  board doesn't count them. `try` draws the position that its move makes, and says whether Maureen
+  would get a reply.
 - Maureen needs nothing that the board doesn't show. A separate search, given only that, picks the
   same lane as hers up to four moves ahead. Each level beats the one below it.
 - Whole games, as the program prints them, agree with a separate, plain model of the rules. So do
   their verdicts, and the totals on their receipts.
+- `--tiebreak` changes no deal, board, spoiler or receipt. Without it, games print what they did
+  before there was such an option. `--moves` without `--seed` is refused.
 - The announcements and the rest of the receipt say what happened, and `spoiler` prints the lanes
   that win.
 - The deal and level that a game prints play it again, and the moves that it prints carry it on.
