@@ -50,7 +50,7 @@
   choosing as a retired Maureen would. It names the win that takes fewest of your turns, counting
   this one, and then the lowest lane. With no win, it names the lowest lane that draws.
 - With `--tiebreak`, a pictured game that ends in a tie counts as the win, loss or draw that it would
-  really be. The moves that are pictured are the same, since a retired Maureen doesn't care about ties.
+  really be. The pictured moves are the same, since a retired Maureen doesn't care about ties.
 - A hint that sees no win also gives the last win in sight, and the `undo` that goes back to it.
   That's the latest earlier turn at which a hint would have promised a win, with its lane.
 - `--moves` starts with those lanes joined and answered, and `undo` can take them back. The opening
