@@ -54,42 +54,49 @@ a draw. What it does promise, you get by following the hints. With `--tiebreak`,
 pictured tie as the win, loss or draw that it would really be.
 
 ## What's proved
+The proofs are about the game itself. **What's printed is only tested**: the board, the verdict, the
+receipt, what `try` shows, and the lanes, times and options that the game suggests. So is reading the
+options, and any command but a lane's number. The proofs don't rule out a crash, or say that the
+program keeps asking for moves until the game ends or you quit.
+
+### The rules
 - A lane with you or Maureen in it never advances. Every other lane scans exactly one item from its
   front shopper, if it has one.
 - Shoppers never vanish or duplicate: each of the twenty is in one queue once, or outside.
+- Every deal starts with four shoppers in each queue, all with full carts.
 - You and Maureen take turns, each has to change lanes, and neither moves once the game is over.
-- The manager comes just when one of you joins the other, and sends exactly the back half of that
-  queue to the shortest other one, reversed.
-- The game ends just when a household is out or the store closes. The first household out wins, and
-  at closing the one with fewer items does. That count is of every item in the household's queued
-  carts. It's zero just when the household is out, and no move raises it.
-- A player's count of managers starts at zero, and goes up by one just when they join the other.
-- With `--tiebreak`, a tie goes to whoever caused fewer managers, and equal counts are a draw. It
-  changes the winner of no other game, and the same moves on the same deal make the same game with
-  or without it. Reading the option, and the verdict's words, are only tested.
+- The manager comes when one of you joins the other, and only then. Exactly the back half of that
+  queue goes to the shortest other one, reversed.
+- The game ends when a household is out or the store closes, and only then. The first household out
+  wins, and at closing the one with fewer items left does.
+- A household's items left are all those in its queued carts. No move adds to them, and having none
+  is the same as being out.
+- Each player's count of managers is the number of times that they've joined the other.
+- With `--tiebreak`, a tie goes to whoever caused fewer managers, and equal counts are a draw. The
+  option changes the winner of no other game, and has no effect on what a move does or on Maureen's
+  reply.
+- A move that's only pictured, by Maureen, a hint or `try`, comes out as the real one would.
+- At every level, Maureen picks the lane that she'd rate best if she tried every sequence of moves,
+  as far ahead as she thinks.
+
+### Your moves
 - Typing the number of any lane but your own plays your move, then Maureen's at her level unless
-  yours ended the game, and nothing else. The answer ends with the board for that position. An
-  undo takes back just the moves that it asks for, or none if you haven't made that many. Any other
-  line leaves the game as it was. Reading the words `undo N` and `hint` is only tested.
-- However you got here, by typing, undoing, asking for hints or `--moves`, the position and the
-  record of its turns, announcements included, are what typing only the moves that stand would give.
-- `--moves` plays its lanes in order, and stops only at the first that can't be played. It gives
-  that move's number.
-- Of the games that it pictures, a hint picks the quickest win, or else a draw, in the lowest lane.
+  yours ended the game, and nothing else. The answer ends with the board for that position.
+- An undo takes back just the moves that it asks for, or none if you haven't made that many. A line
+  that's neither a move nor an undo leaves the game as it was.
+- `--moves` plays its lanes in order. It stops early only at one that can't be played, and gives that
+  move's number.
+- However you got here, by typing, undoing, asking for hints or `--moves`, the game is as if you had
+  typed only the moves that you haven't taken back. That includes its announcements.
+- The search for a deal always ends, and so does the answer to each line.
+
+### Hints
+- Of the games that it pictures, a hint picks the quickest win, or else a draw. If several lanes are
+  as good, it picks the lowest.
 - A hint keeps its promise. If it finds a win in N turns and you keep following hints, you win
   within N. If it finds a draw, you don't lose. That holds with or without `--tiebreak`.
 - When a hint finds no win, or you lose or draw, there's always an earlier turn at which a hint finds
-  one. The game finds the latest, and that hint's lane. The time, the `undo` and the `--moves` that
-  it then prints are only tested.
-- An imagined move follows the same rules, and comes out as the real one does. That `try` shows
-  you the move you asked for is only tested.
-- At every level, Maureen picks the lane that a search of every line, to her depth, would pick.
-- Every deal starts with four shoppers in each queue, all with full carts.
-- The search for a deal always ends, and so does the answer to each line.
-
-The proofs run from a typed line to the position that it leads to. They don't cover reading and
-printing, what any text says, or that the program keeps asking for moves until the game ends or you
-quit. Nor do they rule out a crash.
+  one. The "last win in sight" is the latest such turn, with that hint's lane.
 
 ## What's checked at run time
 Each deal is played through to a win before it's offered, and is thrown away if that fails. It's
@@ -101,7 +108,8 @@ proved that no deal skips this, and that the lanes which won there also win in t
   board doesn't count them. `try` draws the position that its move makes, and says whether Maureen
   would get a reply.
 - Maureen needs nothing that the board doesn't show. A separate search, given only that, picks the
-  same lane as hers up to four moves ahead. Each level beats the one below it.
+  same lane as hers up to four moves ahead. Over 30 games, each level beats the one below it more
+  often than it loses.
 - Whole games, as the program prints them, agree with a separate, plain model of the rules. So do
   their verdicts, and the totals on their receipts.
 - `--tiebreak` changes no deal, board, spoiler or receipt. Without it, games print what they did
@@ -114,7 +122,7 @@ proved that no deal skips this, and that the lanes which won there also win in t
 - Answers are quick. The slowest of 4,000 careless games at `retired` took about a second to deal,
   replay and search for its last win.
 - The two households have the same carts.
-- One short-sighted stand-in for each level doesn't win its deals. Other careless play sometimes
-  does (see NOTES.md).
+- A deal isn't won by a player who chooses as Maureen does but looks only one move ahead, or two at
+  `retired`. Other careless play sometimes wins (see NOTES.md).
 - The search finds a deal well within its 200 tries. No known seed runs out, so the message for that
   is neither proved nor tested.
