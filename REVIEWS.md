@@ -30,3 +30,35 @@ README.md names both of these gaps, so neither is a bug, but each could cost a p
 2. **A hint can send you back from a game that you can still win.** With `--seed 4 --moves 541215`,
    `hint` says "No win or draw is in sight." and offers an undo. Lanes 2, 4, 1, 2 and 4 win from
    there. README.md warns that a hint can miss a win, but the game's `help` doesn't. Should it?
+
+## 2027-01-06, at 1af5082 (where the review above didn't look)
+**No bug found in the program.** One sentence of README.md is false with `--tiebreak`: see below.
+
+### What I tried
+- 1,320 whole games against a new model, at all levels, with and without `--tiebreak`. It agreed with
+  Maureen's 5,369 replies at `retired`, and with the lane, turns and way back of 4,277 hints. So did
+  the boards, who each manager sent, who went out, and the receipt's rows for each move and its
+  INCL. rows. A minute kept its announcement after an undo.
+- 360 of those were steered toward closing. 250 were settled by items left, 70 of them ties. In 33,
+  a household got out on the very last scan, and in one of those both did.
+- 3,000 deals at each level, with seeds up to the largest. None ran out of tries, no two seeds gave
+  the same deal, and each spoiler won on the model. With random games by `--moves`, the five slowest
+  deals took 1.1 s at most.
+- A terminal: Ctrl-C, Ctrl-D on an empty and a half-typed line, arrows, backspace, stopping and
+  resuming, a hangup, and a pasted game. Prompts arrive before the game waits, through `tee` too.
+- A command split across writes, an input that doesn't block, `+3`, `03`, a byte order mark, and
+  digits and spaces that aren't ASCII. 200,000 moves and undos took 6 s, in under 1 MB.
+
+### For the owner to decide
+The two questions above are still open.
+
+3. **With `--tiebreak`, careless play wins about one deal in six at `retired`.** README.md says, "A
+   deal isn't won by a player who chooses as Maureen does but looks only one move ahead, or two at
+   `retired`." But `--level retired --seed 4 --moves 513234345252 --tiebreak` is that player's game,
+   and it ends "Managers caused: you 1, Maureen 7. You win." Without the option it's a draw. In the
+   built program, that player won 56 of seeds 1 to 300 with the option, and none without. On the
+   model, over 3,000 deals each, they won 2% at `distracted`, 6% at `attentive` and 18% at `retired`.
+
+   The program does as the ticket asks, since deals don't change and Maureen doesn't care about
+   ties. If that's still wanted, the sentence needs "without `--tiebreak`". So does "A deal is thrown
+   away if its level's stand-in would win it" in NOTES.md.
