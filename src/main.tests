@@ -339,3 +339,22 @@ test "games with --tiebreak print just what the owner asked for" with scenarios 
   )
   check_transcript(name, "{options} --tiebreak", input)
 }
+
+test "with --tiebreak, every board counts the managers" with scenarios {
+  (name, options, input) = each(
+    ("managers_before_a_tie.txt", "--seed 16 --moves 4131525212", "try 1\ntry 4\nboard\n1\n"),
+    (
+      "managers_after_undo.txt",
+      "--level retired --seed 4 --moves 51323434",
+      "5\nundo 3\nboard\nundo 6\nquit\n",
+    ),
+    ("managers_from_the_start.txt", "--level distracted --seed 3", "try 5\ntry 2\n5\nquit\n"),
+    ("managers_on_the_last_board.txt", "--level retired --seed 4 --moves 513234345252", ""),
+  )
+  check_transcript(name, "{options} --tiebreak", input)
+}
+
+test "without --tiebreak, no board counts the managers" with scenarios {
+  input = "try 1\ntry 4\nboard\nhelp\nquit\n"
+  check_transcript("managers_without_tiebreak.txt", "--seed 16 --moves 4131525212", input)
+}
