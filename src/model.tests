@@ -1,11 +1,21 @@
 // The spec's rules again, on a different layout: a queue has one entry for each item. Only
 // `model_of` may call the real game, or one slip could change both.
-import ./game { Game }
+import ./game { Game, TieRule }
 import ./relatives { Relative, Side }
 
-pub data Model { lanes: List<List<Relative>>, mover_at: Int, other_at: Int, moves: Int }
+pub data Managers { yours: Int, hers: Int }
 
-pub fn model_of(game: Game) -> Model {
+// This is all that decides who wins.
+pub data Model {
+  lanes: List<List<Relative>>,
+  mover_at: Int,
+  other_at: Int,
+  moves: Int,
+  managers: Managers?,  // They're only counted if they would settle a tie.
+}
+
+pub fn model_of(game: Game, tie_rule: TieRule = :draw) -> Model {
+  managers = Managers { yours: game.managers_caused(:you), hers: game.managers_caused(:maureen) }
   Model {
     lanes: game.checkout.queues.map(
       queue => queue.flat_map(it => List.filled(it.items, it.relative))
@@ -13,6 +23,7 @@ pub fn model_of(game: Game) -> Model {
     mover_at: game.lane_of(game.mover()),
     other_at: game.lane_of(game.mover().rival),
     moves: game.minutes,
+    managers: if tie_rule == :fewer_managers { managers } else { none },
   }
 }
 
@@ -24,6 +35,10 @@ pub fn Model.people(self, lane: Int) -> List<Relative> {
 
 pub fn Model.join(edit self, lane: Int) {
   if lane == @other_at {
+    if edit @managers is some(caused) {
+      if @moves % 2 == 0 { caused.yours += 1 } else { caused.hers += 1 }
+    }
+
     others = [0, 1, 2, 3, 4].filter(it => it != lane)
     shortest = others.sorted_by(it => @people(it).size)[0]
     people = @people(lane)
@@ -48,3 +63,10 @@ pub fn Model.items(self, side: Side) -> Int {
 }
 
 pub fn Model.is_over(self) -> Bool { @items(:you) == 0 or @items(:maureen) == 0 or @moves == 30 }
+
+// Who has won a game that's over, or none for a draw.
+pub fn Model.winner(self) -> Side? {
+  var lead = @items(:maureen) - @items(:you)
+  if lead == 0 and @managers is some(caused) { lead = caused.hers - caused.yours }
+  if lead > 0 { :you } else if lead < 0 { :maureen } else { none }
+}

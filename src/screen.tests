@@ -1,5 +1,5 @@
 // Reads a drawn board back as a player would, and expects every cell in it to make sense.
-import ./model { Model }
+import ./model { Managers, Model }
 import ./relatives { Relative }
 
 fn cells_in(rows: [Text], lane: Int) -> List<Text> {
@@ -14,11 +14,19 @@ fn read_cart(cell: Str) -> List<Relative> {
   List.filled(marks.size, relative)
 }
 
+fn read_managers(line: Str) -> Managers? {
+  counts = try (try line.strip_prefix("Managers caused: you ")).strip_suffix(".")
+  (yours, hers) = counts.cut_text(", Maureen ")
+  Managers { yours: try yours.to_int(), hers: try (try hers).to_int() }
+}
+
 pub fn read_board(lines: [Text]) -> Model {
-  expect lines[1] == "" and lines.all(line => line.size < 80)
+  managers = read_managers(lines[1])
+  gap = if managers is none { 1 } else { 2 }
+  expect lines[gap] == "" and lines.all(line => line.size < 80)
   var lanes = List<List<Relative>>(), yours = List<Int>(), hers = List<Int>()
   for lane in 0..5 {
-    var cells = cells_in(lines[2..], lane)
+    var cells = cells_in(lines[gap + 1..], lane)
     while cells.last() == "" { _ = cells.pop() }
 
     // The players stand behind the queue.
@@ -41,7 +49,7 @@ pub fn read_board(lines: [Text]) -> Model {
   minute = lines[0][2..4].to_int() else panic("the board has no clock")
   moves = if lines[0].starts_with("9:00") { 30 } else { minute - 30 }
   (mover_at, other_at) = if moves % 2 == 0 { (you, maureen) } else { (maureen, you) }
-  model = Model { lanes, mover_at, other_at, moves }
+  model = Model { lanes, mover_at, other_at, moves, managers }
 
   turns = (30 - moves) / 2
   closing = if model.is_over() {

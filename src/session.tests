@@ -1,3 +1,6 @@
+import ./model { Model, model_of }
+import ./screen { read_board }
+
 test "a move gets Maureen's reply, and the prompt leaves out your lane" {
   var session = Session(:attentive, 1)
   expect session.prompt() == "Which lane: 2, 3, 4 or 5?"
@@ -316,4 +319,66 @@ test "all through a game, hints and the last win in sight agree with a plain ver
   farewell = session.farewell()
   torn_edge = farewell.find_last_where(line => line.contains("\\/")) else panic("no receipt")
   expect farewell[torn_edge + 1..] == ending
+}
+
+// Reads back the board in an answer, whether it's real or only pictured.
+fn board_in(answer: [Text]) -> Model {
+  top = answer.find_where(line => line.contains("Items left:")) else panic("no board was drawn")
+  if not answer[top].starts_with("?") { return read_board(answer[top..]) }
+  pictured = answer.filter_map(line => line.strip_prefix("?"))
+  read_board(pictured.map(line => copy line.trim_prefix(" ")))
+}
+
+// Gets a board in every way that a player can, and checks each against the model. Then it joins
+// this lane, in both the session and the model.
+fn check_boards_and_join(edit session: Session, edit model: Model, lane: Int) {
+  before = model
+  expect board_in(session.opening()) == before and board_in(session.respond("board")) == before
+  for tried in [0, 1, 2, 3, 4].filter(it => it != before.mover_at) {
+    var pictured = copy before
+    pictured.join(tried)
+    expect board_in(session.respond("try {tried + 1}")) == pictured
+  }
+
+  answer = session.respond("{lane + 1}")
+  model.join(lane)
+  if not model.is_over() { model.join(session.visit.game.lane_of(:maureen)) }
+  expect board_in(answer) == model
+  if not session.is_over() {
+    var undone = copy session
+    expect board_in(undone.respond("undo")) == before
+  }
+}
+
+test "every board shows all that decides who wins, however you got to it" (seed: u32) {
+  tie_rule = each(TieRule.all)
+  dealt = Session(:distracted, seed, tie_rule)
+  var rng = random.new(seed), session = copy dealt, moves = ""
+  var model = model_of(dealt.visit.game, tie_rule)
+  while not session.is_over() {
+    lane = (model.mover_at + 1 + rng.below(4)) % 5
+    check_boards_and_join(edit session, edit model, lane)
+
+    moves.add("{lane + 1}")
+    var resumed = copy dealt
+    resumed.carry_on(moves)
+    expect board_in(resumed.opening()) == model
+  }
+
+  expect model.winner() == session.visit.game.winner(tie_rule)
+}
+
+// Random games seldom tie.
+test "the last board of a tie is enough to tell who has won" {
+  (level, seed, lanes): (Level, u32, Str) = each(
+    (:attentive, 18, "21215431531"),
+    (:attentive, 16, "41315252121"),
+    (:attentive, 12, "525131413131"),
+    (:distracted, 3, "213123531313231"),
+  )
+  tie_rule = each(TieRule.all)
+  session = typed(level, seed, lanes, tie_rule)
+  seen = board_in(session.opening())
+  expect seen.is_over() and seen.items(:you) == seen.items(:maureen)
+  expect seen.winner() == session.visit.game.winner(tie_rule)
 }
