@@ -18,6 +18,8 @@
 8. `--tiebreak` never changes who wins a game that wouldn't have been a draw.
 9. With it, a tie goes to whoever caused fewer managers.
 10. Without it, every game with a seed prints just what it did before there was such an option.
+11. A board shows all that decides who wins. With `--tiebreak`, its counts of managers are the ones
+    that would settle a tie in that position.
 
 ## Other rules
 ### The game
@@ -30,7 +32,7 @@
 - It's a tie if both households finish on one scan, or have as many items left at closing. That's a
   draw, unless `--tiebreak` is on and one of you has caused fewer managers.
 - You cause a manager by joining the other's lane, even if there's nothing to halve.
-- Deals, Maureen's play, `spoiler`, the board and the receipt take no notice of `--tiebreak`.
+- Deals, Maureen's play, `spoiler` and the receipt take no notice of `--tiebreak`.
 - Maureen uses no chance, so she always answers a position in the same way.
 - A deal is thrown away if its level's stand-in would win it. That looks one move ahead, or two at
   `retired`, and judges a position as Maureen does at that level.

@@ -48,6 +48,10 @@ last win in sight was, and how to go back there.
 whichever of you has caused fewer managers. You cause one by joining the other's lane, even if
 there's nothing to halve. Equal counts are still a draw. Maureen doesn't care, and plays as usual.
 
+With the option, every board has a line under its clock, such as `Managers caused: you 2, Maureen 1.`
+It covers the moves that stand, including those from `--moves`. On the board that `try` draws, it
+covers the pictured move too.
+
 A hint pictures each lane that you may join, and then the rest of the game with a retired Maureen
 choosing your moves. She doesn't try everything, so **a hint can miss a win**, or a quicker one, or
 a draw. What it does promise, you get by following the hints. With `--tiebreak`, a hint counts a
@@ -104,16 +108,17 @@ proved that no deal skips this, and that the lanes which won there also win in t
 
 ## What's only tested
 - The position can be read back from the board: every shopper and item, both players' marks, the
-  STOPPED signs, the clock and the counts of items. Managers are announced as they come, but the
-  board doesn't count them. `try` draws the position that its move makes, and says whether Maureen
-  would get a reply.
+  STOPPED signs, the clock, the counts of items and, with `--tiebreak`, the counts of managers. The
+  last board is enough to tell who has won. `try` draws the position that its move makes, and says
+  whether Maureen would get a reply.
 - Maureen needs nothing that the board doesn't show. A separate search, given only that, picks the
   same lane as hers up to four moves ahead. Over 30 games, each level beats the one below it more
   often than it loses.
 - Whole games, as the program prints them, agree with a separate, plain model of the rules. So do
   their verdicts, and the totals on their receipts.
-- `--tiebreak` changes no deal, board, spoiler or receipt. Without it, games print what they did
-  before there was such an option. `--moves` without `--seed` is refused.
+- `--tiebreak` changes no deal, spoiler or receipt, and adds just its counts to a board. Without
+  it, games print what they did before there was such an option.
+- `--moves` without `--seed` is refused.
 - The announcements and the rest of the receipt say what happened, and `spoiler` prints the lanes
   that win.
 - The deal and level that a game prints play it again, and the moves that it prints carry it on.

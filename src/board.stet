@@ -1,6 +1,6 @@
 // Draws the store, with the registers at the top. It's plain ASCII, and fits in 80 columns.
 import ./checkout { Lane, lane_count }
-import ./game { Game, Minutes, closing_time }
+import ./game { Game, Minutes, TieRule, closing_time }
 import ./relatives { Shopper, Side }
 
 const column_width = 14
@@ -29,6 +29,10 @@ fn heading(game: Game) -> Text {
   "{clock(game.minutes)} pm{closing}. Items left: yours {yours} (o), Maureen's {hers} (#)."
 }
 
+pub fn manager_counts(game: Game) -> Text {
+  "Managers caused: you {game.managers_caused(:you)}, Maureen {game.managers_caused(:maureen)}."
+}
+
 fn shopper_cell(shopper: Shopper) -> Text {
   "{shopper.relative.title.pad_end(8)} {item_mark(shopper.relative.side).repeat(shopper.items)}"
 }
@@ -42,9 +46,12 @@ fn column(game: Game, lane: Lane) -> List<Text> {
   cells
 }
 
-pub fn draw(game: Game) -> List<Text> {
+pub fn draw(game: Game, tie_rule: TieRule) -> List<Text> {
   columns = List.filled_by(lane_count, lane => column(game, lane))
-  var lines: List<Text> = [heading(game), ""]
+  var lines: List<Text> = [heading(game)]
+  if tie_rule == :fewer_managers { lines.push(manager_counts(game)) }
+  lines.push("")
+
   height = columns.map(cells => cells.size).max() else 0
   for row in 0..height {
     line = columns.map(cells => (cells.get(row) else "").pad_end(column_width)).join("  ")

@@ -1,7 +1,7 @@
 // These tests run the real main on a simulated machine.
 import random
 import server/scenarios { becomes_true, run_command, start_command }
-import ./model { Model }
+import ./model { Managers, Model }
 import ./relatives { Relative, Side }
 import ./screen { read_board }
 
@@ -83,8 +83,9 @@ type Onlooker {
 
 // Returns the board whose heading is the first of these lines.
 fn board_at(lines: [Text]) -> Model {
-  height = lines[2..].find_where(line => line.is_empty()) else panic("a board never ends")
-  read_board(lines[..2 + height])
+  signs = lines.find_where(line => line.starts_with("[1]")) else panic("a board has no lanes")
+  height = lines[signs..].find_where(line => line.is_empty()) else panic("a board never ends")
+  read_board(lines[..signs + height])
 }
 
 fn is_heading(line: Str) -> Bool { line.contains("Items left:") and not line.starts_with("?") }
@@ -243,6 +244,22 @@ test "--tiebreak adds its rule, and the options that a game prints keep it on" w
   })
 }
 
+// Drops the line under each clock, which has to be the one that counts the managers.
+fn without_manager_counts(output: Str) -> Text {
+  var kept = "", is_under_clock = false
+  for line in output.lines() {
+    if is_under_clock {
+      expect line.trim_prefix("? ").starts_with("Managers caused: ")
+    } else {
+      kept.add("{line}\n")
+    }
+
+    is_under_clock = line.contains("Items left:")
+  }
+
+  kept
+}
+
 // Plays a whole game with and without --tiebreak, and checks that they differ only as they should,
 // up to the end of the receipt. Returns whether it was a tie.
 fn compare_tiebreak(options: Str, input: Str) -> Bool {
@@ -268,12 +285,15 @@ fn compare_tiebreak(options: Str, input: Str) -> Bool {
   }
 
   printed = run_command("{options} --tiebreak", input: input).stdout
-  expect printed.cut_text("\nThis deal can").0 == expected.cut_text("\nThis deal can").0
+  expect watch(printed.lines().map(line => copy line)).model.managers
+    == Managers { yours: seen.managers_caused, hers: seen.her_managers }
+  expect without_manager_counts(printed).cut_text("\nThis deal can").0
+    == expected.cut_text("\nThis deal can").0
   expect printed.contains("To try again") == not printed.contains("You win")
   is_tie
 }
 
-test "--tiebreak changes no deal, move, board, spoiler or receipt" (seed: u32) with scenarios {
+test "--tiebreak changes no deal, move, queue, spoiler or receipt" (seed: u32) with scenarios {
   set_time_limit(120s)
   var rng = random.new(seed), input = "spoiler\n", lane = 0
   for _ in 0..15 {

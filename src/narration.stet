@@ -1,5 +1,5 @@
 // Puts what happens into words.
-import ./board { clock }
+import ./board { clock, manager_counts }
 import ./checkout { Transfer }
 import ./game { Ending, Game, Outcome, TieRule }
 import ./hint { Hint }
@@ -79,14 +79,13 @@ pub fn describe_outcome(outcome: Outcome) -> Text {
 
 // The verdict on a tie under the house rule, in two lines.
 pub fn describe_tiebreak(game: Game, ending: Ending) -> Text {
-  counts = "you {game.managers_caused(:you)}, Maureen {game.managers_caused(:maureen)}"
   ruling = match game.winner(:fewer_managers) {
     some(:you) => "You win."
     some(:maureen) => "Maureen wins."
     none => "It's a draw."
   }
 
-  "{describe_tie(ending)}\nManagers caused: {counts}. {ruling}"
+  "{describe_tie(ending)}\n{manager_counts(game)} {ruling}"
 }
 
 pub fn describe_hint(hint: Hint) -> Text {

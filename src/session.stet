@@ -162,7 +162,7 @@ spec fn is_digit_for(digit: u8, lane: Lane) -> Bool { digit == "12345"[lane] }
 pub fn Session.is_over(self) -> Bool { @has_quit or @visit.game.outcome() is not none }
 
 pub fn Session.opening(self) -> List<Text> {
-  claim ends_with_board(result, @visit.game)
+  claim ends_with_board(result, @visit.game, @tie_rule)
 
   maureen = "Maureen is {@level.name}, and thinks {@level.planner.moves_ahead} moves ahead."
   lines: List<Text> = [
@@ -176,7 +176,7 @@ pub fn Session.opening(self) -> List<Text> {
     if @lanes.is_empty() { narration.first_announcement } else { "You've been here since 8:30." },
     "",
   ]
-  lines + board.draw(@visit.game)
+  lines + board.draw(@visit.game, @tie_rule)
 }
 
 pub fn Session.prompt(self) -> Text {
@@ -194,7 +194,7 @@ pub fn Session.respond(edit self, line: Str) -> List<Text> {
   claim every lane: Lane {
     if is_typed_move(line, lane) and lane != before.lane_of(:you) {
       is_round(before, lane, @level, @visit.game)
-        and ends_with_board(result, @visit.game)
+        and ends_with_board(result, @visit.game, @tie_rule)
         and is_as_rehearsed(before, lane, @level, @visit.game)
         and @lanes == old @lanes + [lane]
     }
@@ -208,7 +208,8 @@ pub fn Session.respond(edit self, line: Str) -> List<Text> {
   }
 
   claim if undone > 0 {
-    @lanes == (old @lanes)[..old @lanes.size - undone] and ends_with_board(result, @visit.game)
+    @lanes == (old @lanes)[..old @lanes.size - undone]
+      and ends_with_board(result, @visit.game, @tie_rule)
   }
 
   // Any other line leaves the game and its story as they were.
@@ -219,7 +220,7 @@ pub fn Session.respond(edit self, line: Str) -> List<Text> {
   claim @moves_returned == old @moves_returned + undone
   claim @hints_asked == old @hints_asked + if parse_command(line) == :hint { 1 } else { 0 }
   claim @seed == old @seed and @winning_lanes == old @winning_lanes
-  claim if parse_command(line) == :board { result == board.draw(before) }
+  claim if parse_command(line) == :board { result == board.draw(before, @tie_rule) }
   claim if parse_command(line) == :hint { starts_with_hint(result, before, @level, @tie_rule) }
   claim @has_quit == (parse_command(line) == :quit)
 
@@ -229,13 +230,13 @@ pub fn Session.respond(edit self, line: Str) -> List<Text> {
       "You're in lane {lane + 1}. You have to move.",
     ]
     :join(lane) => @join(lane)
-    :preview(lane) => preview(@visit.game, lane)
+    :preview(lane) => preview(@visit.game, @tie_rule, lane)
     :undo(count) => @undo(count)
     :hint => {
       @hints_asked += 1
       @advice()
     }
-    :board => board.draw(@visit.game)
+    :board => board.draw(@visit.game, @tie_rule)
     :spoiler => [
       "From the start, these lanes win: {@winning_lanes.map(lane => "{lane + 1}").join(" ")}",
     ]
@@ -250,20 +251,22 @@ pub fn Session.respond(edit self, line: Str) -> List<Text> {
 fn Session.join(edit self, lane: Lane) -> List<Text> {
   proved require @visit.game.allows(lane)
   claim is_round(old @visit.game, lane, @level, @visit.game)
-    and ends_with_board(result, @visit.game)
+    and ends_with_board(result, @visit.game, @tie_rule)
   claim is_as_rehearsed(old @visit.game, lane, @level, @visit.game)
   claim @lanes == old @lanes + [lane]
 
   @lanes.push(lane)
   @earlier.push(@visit)
-  play_round(edit @visit, lane, @level)
+  var lines = play_round(edit @visit, lane, @level)
+  lines.push("")
+  lines + board.draw(@visit.game, @tie_rule)
 }
 
 fn Session.undo(edit self, count: UndoCount) -> List<Text> {
   claim if count <= old @lanes.size {
     @lanes == (old @lanes)[..old @lanes.size - count]
       and @moves_returned == old @moves_returned + count
-      and ends_with_board(result, @visit.game)
+      and ends_with_board(result, @visit.game, @tie_rule)
   } else {
     self == old self
   }
@@ -276,7 +279,7 @@ fn Session.undo(edit self, count: UndoCount) -> List<Text> {
   @earlier.truncate(standing)
   @moves_returned += count
   lines: List<Text> = ["That never happened. It's {board.clock(@visit.game.minutes)} again.", ""]
-  lines + board.draw(@visit.game)
+  lines + board.draw(@visit.game, @tie_rule)
 }
 
 fn Session.advice(self) -> List<Text> {
@@ -312,7 +315,7 @@ fn Session.describe_last_win(self, last: LastWin) -> Text {
 }
 
 // Shows the store as this move would leave it.
-fn preview(game: Game, lane: Lane) -> List<Text> {
+fn preview(game: Game, tie_rule: TieRule, lane: Lane) -> List<Text> {
   proved require game.allows(lane)
 
   pictured = game.after(lane)
@@ -323,7 +326,7 @@ fn preview(game: Game, lane: Lane) -> List<Text> {
   }
 
   var lines: List<Text> = ["You picture yourself in lane {lane + 1}, {sequel}.", ""]
-  lines += board.draw(pictured).map(line => "? {line}".trim_end())
+  lines += board.draw(pictured, tie_rule).map(line => "? {line}".trim_end())
   lines + ["", "You haven't actually moved."]
 }
 
@@ -352,12 +355,12 @@ spec fn starts_with_hint(lines: [Text], game: Game, level: Level, tie_rule: TieR
   lines.first() == narration.describe_hint(hint.find(game, level, tie_rule))
 }
 
-spec fn ends_with_board(lines: [Text], game: Game) -> Bool {
-  drawn = board.draw(game)
+spec fn ends_with_board(lines: [Text], game: Game, tie_rule: TieRule) -> Bool {
+  drawn = board.draw(game, tie_rule)
   lines.size >= drawn.size and lines[lines.size - drawn.size..] == drawn
 }
 
-// Plays your move, and then Maureen's unless yours ends the game.
+// Plays your move, and then Maureen's unless yours ends the game. Returns their announcements.
 fn play_round(edit visit: Visit, lane: Lane, level: Level) -> List<Text> {
   proved require visit.game.allows(lane) and visit.game.mover() == :you
   spec started = old visit.game.minutes
@@ -365,7 +368,6 @@ fn play_round(edit visit: Visit, lane: Lane, level: Level) -> List<Text> {
   claim visit.game.minutes == started + 2
     or (visit.game.minutes == started + 1 and visit.game.outcome() is not none)
   claim is_round(old visit.game, lane, level, visit.game)
-  claim ends_with_board(result, visit.game)
   claim is_as_rehearsed(old visit.game, lane, level, visit.game)
 
   var lines = narration.describe_turn(visit.play(lane))
@@ -377,8 +379,7 @@ fn play_round(edit visit: Visit, lane: Lane, level: Level) -> List<Text> {
     lines += narration.describe_turn(visit.play(level.planner.choose(visit.game)))
   }
 
-  lines.push("")
-  lines + board.draw(visit.game)
+  lines
 }
 
 pub fn Session.farewell(self) -> List<Text> {

@@ -103,14 +103,15 @@ test parse_command {
 }
 
 test "try shows the board that the move then makes, all through a game" (seed: u32) {
-  var rng = random.new(seed), session = Session(:distracted, seed)
+  var rng = random.new(seed), session = Session(:distracted, seed, each(TieRule.all))
   while not session.is_over() {
     lane = (session.visit.game.lane_of(:you) + 1 + rng.below(4)) % 5
     var played = copy session.visit.game
     if not played.allows(lane) { panic("a legal move was refused") }
     _ = played.play(lane)
     pictured = session.respond("try {lane + 1}").filter_map(line => line.strip_prefix("?"))
-    expect pictured.map(line => line.trim_prefix(" ")).join("\n") == board.draw(played).join("\n")
+    expect pictured.map(line => line.trim_prefix(" ")).join("\n")
+      == board.draw(played, session.tie_rule).join("\n")
     _ = session.respond("{lane + 1}")
   }
 }

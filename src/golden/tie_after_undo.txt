@@ -18,6 +18,7 @@ This is deal 18. Maureen is attentive, and thinks 4 moves ahead.
 You've been here since 8:30.
 
 8:46 pm, 7 turns to closing. Items left: yours 8 (o), Maureen's 7 (#).
+Managers caused: you 1, Maureen 2.
 
 [1] STOPPED ==  [2]===========  [3]===========  [4]===========  [5] STOPPED ==
 DAUGHTER ###    Mom      ooo    UNCLE    ####                   Grandma  o
@@ -33,6 +34,7 @@ Which lane: 2, 3, 4 or 5?
       "Lane 2 is paused for a coupon from a previous government."
 
 8:48 pm, 6 turns to closing. Items left: yours 5 (o), Maureen's 3 (#).
+Managers caused: you 2, Maureen 2.
 
 [1]===========  [2] STOPPED ==  [3]===========  [4]===========  [5] STOPPED ==
 DAUGHTER #      Mom      oo     UNCLE    ##     Aunt     oo     Grandma  o
@@ -43,6 +45,7 @@ Which lane: 1, 2, 3 or 4?
 That never happened. It's 8:46 again.
 
 8:46 pm, 7 turns to closing. Items left: yours 8 (o), Maureen's 7 (#).
+Managers caused: you 1, Maureen 2.
 
 [1] STOPPED ==  [2]===========  [3]===========  [4]===========  [5] STOPPED ==
 DAUGHTER ###    Mom      ooo    UNCLE    ####                   Grandma  o
@@ -58,6 +61,7 @@ Which lane: 2, 3, 4 or 5?
       "Lane 2 is paused for a coupon from a previous government."
 
 8:48 pm, 6 turns to closing. Items left: yours 5 (o), Maureen's 3 (#).
+Managers caused: you 2, Maureen 2.
 
 [1]===========  [2] STOPPED ==  [3]===========  [4]===========  [5] STOPPED ==
 DAUGHTER #      Mom      oo     UNCLE    ##     Aunt     oo     Grandma  o
@@ -72,6 +76,7 @@ Which lane: 1, 2, 3 or 4?
       "Lane 4 is paused until the lobster is located."
 
 8:50 pm, 5 turns to closing. Items left: yours 2 (o), Maureen's 2 (#).
+Managers caused: you 2, Maureen 2.
 
 [1]===========  [2]===========  [3] STOPPED ==  [4] STOPPED ==  [5]===========
                 Mom      o      UNCLE    ##     Aunt     o
@@ -88,6 +93,7 @@ Which lane: 1, 2, 4 or 5?
       Out: her uncle and your aunt.
 
 8:52 pm. Items left: yours 0 (o), Maureen's 0 (#).
+Managers caused: you 2, Maureen 3.
 
 [1] STOPPED ==  [2]===========  [3]===========  [4]===========  [5]===========
   >> you <<

@@ -18,6 +18,7 @@ This is deal 3. Maureen is distracted, and thinks 3 moves ahead.
 You've been here since 8:30.
 
 8:58 pm, 1 turn to closing. Items left: yours 1 (o), Maureen's 2 (#).
+Managers caused: you 2, Maureen 2.
 
 [1]===========  [2] STOPPED ==  [3] STOPPED ==  [4]===========  [5]===========
 Niece    o      SON      ##       >> you <<
@@ -32,6 +33,7 @@ Which lane: 1, 2, 4 or 5?
       A manager comes, finds nothing to halve, and leaves.
 
 9:00 pm. Items left: yours 1 (o), Maureen's 1 (#).
+Managers caused: you 2, Maureen 3.
 
 [1] STOPPED ==  [2]===========  [3]===========  [4]===========  [5]===========
 Niece    o      SON      #

@@ -18,6 +18,7 @@ This is deal 12. Maureen is attentive, and thinks 4 moves ahead.
 You've been here since 8:30.
 
 8:52 pm, 4 turns to closing. Items left: yours 1 (o), Maureen's 2 (#).
+Managers caused: you 4, Maureen 3.
 
 [1]===========  [2] STOPPED ==  [3] STOPPED ==  [4]===========  [5]===========
                 Sister   o      HUSBAND  ##
@@ -33,6 +34,7 @@ Which lane: 1, 2, 4 or 5?
       Out: your sister and her husband.
 
 8:54 pm. Items left: yours 0 (o), Maureen's 0 (#).
+Managers caused: you 4, Maureen 4.
 
 [1] STOPPED ==  [2]===========  [3]===========  [4]===========  [5]===========
   >> you <<

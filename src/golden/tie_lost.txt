@@ -18,6 +18,7 @@ This is deal 16. Maureen is attentive, and thinks 4 moves ahead.
 You've been here since 8:30.
 
 8:51 pm. Items left: yours 0 (o), Maureen's 0 (#).
+Managers caused: you 2, Maureen 1.
 
 [1] STOPPED ==  [2]===========  [3]===========  [4] STOPPED ==  [5]===========
   >> you <<                                     >> MAUREEN <<

@@ -18,6 +18,7 @@ This is deal 11. Maureen is retired, and thinks 8 moves ahead.
 You've been here since 8:30.
 
 8:50 pm, 5 turns to closing. Items left: yours 1 (o), Maureen's 2 (#).
+Managers caused: you 2, Maureen 3.
 
 [1]===========  [2] STOPPED ==  [3]===========  [4]===========  [5] STOPPED ==
                 Brother  o                                      MOTHER   ##
@@ -33,6 +34,7 @@ Which lane: 1, 2, 3 or 4?
       Out: your brother and her mother.
 
 8:52 pm. Items left: yours 0 (o), Maureen's 0 (#).
+Managers caused: you 2, Maureen 4.
 
 [1] STOPPED ==  [2]===========  [3]===========  [4]===========  [5]===========
   >> you <<

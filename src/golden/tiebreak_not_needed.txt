@@ -18,6 +18,7 @@ This is deal 6. Maureen is attentive, and thinks 4 moves ahead.
 You've been here since 8:30.
 
 8:51 pm. Items left: yours 0 (o), Maureen's 3 (#).
+Managers caused: you 3, Maureen 2.
 
 [1] STOPPED ==  [2] STOPPED ==  [3]===========  [4]===========  [5]===========
 NANA     ###      >> you <<

@@ -18,6 +18,7 @@ This is deal 7. Maureen is attentive, and thinks 4 moves ahead.
 "Lanes 1 and 5 are paused for the usual reasons."
 
 8:30 pm, 15 turns to closing. Items left: yours 32 (o), Maureen's 32 (#).
+Managers caused: you 0, Maureen 0.
 
 [1] STOPPED ==  [2]===========  [3]===========  [4]===========  [5] STOPPED ==
 MOTHER   #####  UNCLE    #####  Brother  ooo    Grandma  ooooo  Aunt     oooo
@@ -51,6 +52,7 @@ Which lane: 2, 3, 4 or 5?
       "Lane 2 is paused to establish how many grapes there were at first."
 
 8:32 pm, 14 turns to closing. Items left: yours 28 (o), Maureen's 29 (#).
+Managers caused: you 1, Maureen 0.
 
 [1]===========  [2] STOPPED ==  [3]===========  [4]===========  [5] STOPPED ==
 MOTHER   ###    UNCLE    ####   Brother  o      Grandma  ooo    Aunt     oooo
