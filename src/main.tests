@@ -378,3 +378,11 @@ test "without --tiebreak, no board counts the managers" with scenarios {
   input = "try 1\ntry 4\nboard\nhelp\nquit\n"
   check_transcript("managers_without_tiebreak.txt", "--seed 16 --moves 4131525212", input)
 }
+
+test "a hint that misses a win says that it can" with scenarios {
+  (name, input) = each(
+    ("missed_win_played_on.txt", "hint\n2\n4\n1\n2\n4\n"),
+    ("missed_win_undone.txt", "hint\nundo 1\nhint\nquit\n"),
+  )
+  check_transcript(name, "--seed 4 --moves 541215", input)
+}
