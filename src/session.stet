@@ -222,6 +222,7 @@ pub fn Session.respond(edit self, line: Str) -> List<Text> {
   claim @seed == old @seed and @winning_lanes == old @winning_lanes
   claim if parse_command(line) == :board { result == board.draw(before, @tie_rule) }
   claim if parse_command(line) == :hint { starts_with_hint(result, before, @level, @tie_rule) }
+  claim if parse_command(line) == :hint { wins_or_warns(result, before, @level, @tie_rule) }
   claim @has_quit == (parse_command(line) == :quit)
 
   command = parse_command(line) else return ["Unexpected item in the typing area.", commands]
@@ -285,6 +286,7 @@ fn Session.undo(edit self, count: UndoCount) -> List<Text> {
 fn Session.advice(self) -> List<Text> {
   proved require @visit.game.outcome() is none
   claim starts_with_hint(result, @visit.game, @level, @tie_rule)
+  claim wins_or_warns(result, @visit.game, @level, @tie_rule)
 
   found = hint.find(@visit.game, @level, @tie_rule)
   var lines: List<Text> = [narration.describe_hint(found)]
@@ -353,6 +355,17 @@ spec fn is_as_rehearsed(before: Game, lane: Lane, level: Level, after: Game) -> 
 spec fn starts_with_hint(lines: [Text], game: Game, level: Level, tie_rule: TieRule) -> Bool {
   opaque
   lines.first() == narration.describe_hint(hint.find(game, level, tie_rule))
+}
+
+// A hint either shows a win and says no more, or ends by admitting that it may have missed one. So
+// whatever else it advises, it never has you give up on its word alone.
+spec fn wins_or_warns(lines: [Text], game: Game, level: Level, tie_rule: TieRule) -> Bool {
+  opaque
+  if hint.has_win_in_sight(game, level, tie_rule) {
+    lines.size == 1
+  } else {
+    lines.last() == "Or play on, since a hint can miss a win."
+  }
 }
 
 spec fn ends_with_board(lines: [Text], game: Game, tie_rule: TieRule) -> Bool {
