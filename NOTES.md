@@ -17,9 +17,11 @@
    within N. If it says draw, I don't lose. That holds with `--tiebreak` too.
 8. `--tiebreak` never changes who wins a game that wouldn't have been a draw.
 9. With it, a tie goes to whoever caused fewer managers.
-10. Without it, every game with a seed prints just what it did before there was such an option.
+10. Without it, every game with a seed prints just what it did before there was such an option,
+    apart from rule 12's line.
 11. A board shows all that decides who wins. With `--tiebreak`, its counts of managers are the ones
     that would settle a tie in that position.
+12. A hint that sends me back also tells me that it can miss a win.
 
 ## Other rules
 ### The game

@@ -54,14 +54,15 @@ covers the pictured move too.
 
 A hint pictures each lane that you may join, and then the rest of the game with a retired Maureen
 choosing your moves. She doesn't try everything, so **a hint can miss a win**, or a quicker one, or
-a draw. What it does promise, you get by following the hints. With `--tiebreak`, a hint counts a
+a draw. One that sees no win ends with "Or play on, since a hint can miss a win.", whether or not a
+win remains. What a hint does promise, you get by following the hints. With `--tiebreak`, it counts a
 pictured tie as the win, loss or draw that it would really be.
 
 ## What's proved
-The proofs are about the game itself. **What's printed is only tested**: the board, the verdict, the
-receipt, what `try` shows, and the lanes, times and options that the game suggests. So is reading the
-options, and any command but a lane's number. The proofs don't rule out a crash, or say that the
-program keeps asking for moves until the game ends or you quit.
+The proofs are about the game itself. **Nearly all that's printed is only tested**: the board, the
+verdict, the receipt, what `try` shows, and the lanes, times and options that the game suggests. So is
+reading the options, and any command but a lane's number. The proofs don't rule out a crash, or say
+that the program keeps asking for moves until the game ends or you quit.
 
 ### The rules
 - A lane with you or Maureen in it never advances. Every other lane scans exactly one item from its
@@ -99,6 +100,7 @@ program keeps asking for moves until the game ends or you quit.
   as good, it picks the lowest.
 - A hint keeps its promise. If it finds a win in N turns and you keep following hints, you win
   within N. If it finds a draw, you don't lose. That holds with or without `--tiebreak`.
+- A hint that finds no win ends by saying that it can miss one.
 - When a hint finds no win, or you lose or draw, there's always an earlier turn at which a hint finds
   one. The "last win in sight" is the latest such turn, with that hint's lane.
 
@@ -117,7 +119,7 @@ proved that no deal skips this, and that the lanes which won there also win in t
 - Whole games, as the program prints them, agree with a separate, plain model of the rules. So do
   their verdicts, and the totals on their receipts.
 - `--tiebreak` changes no deal, spoiler or receipt, and adds just its counts to a board. Without
-  it, games print what they did before there was such an option.
+  it, games print what they did before there was such an option, apart from a hint's "Or play on".
 - `--moves` without `--seed` is refused.
 - The announcements and the rest of the receipt say what happened, and `spoiler` prints the lanes
   that win.

@@ -292,7 +292,11 @@ fn Session.advice(self) -> List<Text> {
   var lines: List<Text> = [narration.describe_hint(found)]
   if found is not :win(_, _) {
     last = @last_win()
-    lines += [@describe_last_win(last), "To go back, type \"undo {@lanes.size - last.turn}\"."]
+    lines += [
+      @describe_last_win(last),
+      "To go back, type \"undo {@lanes.size - last.turn}\".",
+      "Or play on, since a hint can miss a win.",
+    ]
   }
 
   lines

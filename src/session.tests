@@ -199,14 +199,16 @@ test "a hint changes nothing but the count of hints, which undo doesn't lower" {
   expect session == Session { ..Session(:attentive, 1), hints_asked: 1, moves_returned: 6 }
 }
 
-test "a hint that sees no win says where the last one was, and how to go back" {
+const play_on = "Or play on, since a hint can miss a win."
+
+test "a hint that sees no win says where the last one was, and to go back or play on" {
   var session = typed(:attentive, 7, "515")
   last_win = "The last win in sight was at 8:32, by lane 2."
   expect session.respond("hint")
-    == ["Join lane 2. You can get a draw.", last_win, `To go back, type "undo 2".`]
+    == ["Join lane 2. You can get a draw.", last_win, `To go back, type "undo 2".`, play_on]
   _ = session.respond("1")
   expect session.respond("hint")
-    == ["No win or draw is in sight.", last_win, `To go back, type "undo 3".`]
+    == ["No win or draw is in sight.", last_win, `To go back, type "undo 3".`, play_on]
   _ = session.respond("undo 3")
   expect session.respond("hint") == ["Join lane 2. You can win in 9 turns."]
 }
@@ -299,7 +301,7 @@ test "all through a game, hints and the last win in sight agree with a plain ver
       expect session.respond("hint") == [expected]
     } else {
       way_back = "To go back, type \"undo {moves.size - moves_to_last_win.size}\"."
-      expect session.respond("hint") == [expected, last_win, way_back]
+      expect session.respond("hint") == [expected, last_win, way_back, play_on]
     }
 
     lane = (session.visit.game.lane_of(:you) + 1 + rng.below(4)) % 5 + 1

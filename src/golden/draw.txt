@@ -27,6 +27,7 @@ Which lane: 1, 3, 4 or 5?
 Join lane 3. You can get a draw.
 The last win in sight was at 8:48, by lane 2.
 To go back, type "undo 2".
+Or play on, since a hint can miss a win.
 
 Which lane: 1, 3, 4 or 5?
 

@@ -31,6 +31,7 @@ Which lane: 1, 2, 3 or 4?
 Join lane 2. You can get a draw.
 The last win in sight was at 8:32, by lane 2.
 To go back, type "undo 2".
+Or play on, since a hint can miss a win.
 
 Which lane: 1, 2, 3 or 4?
 
@@ -53,6 +54,7 @@ Which lane: 2, 3, 4 or 5?
 No win or draw is in sight.
 The last win in sight was at 8:32, by lane 2.
 To go back, type "undo 3".
+Or play on, since a hint can miss a win.
 
 Which lane: 2, 3, 4 or 5?
 
