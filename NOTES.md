@@ -36,10 +36,10 @@
 - You cause a manager by joining the other's lane, even if there's nothing to halve.
 - Deals, Maureen's play, `spoiler` and the receipt take no notice of `--tiebreak`.
 - Maureen uses no chance, so she always answers a position in the same way.
-- A deal is thrown away if its level's stand-in would win it. That looks one move ahead, or two at
-  `retired`, and judges a position as Maureen does at that level.
-- Careless play may sometimes win. Pacing between lanes 2 and 3 wins about one deal in six at
-  `distracted`, and one in forty at the other levels.
+- A deal is thrown away if its level's stand-in would win it without `--tiebreak`. That player looks
+  one move ahead, or two at `retired`, and judges a position as Maureen does at that level.
+- Careless play may sometimes win. Without `--tiebreak`, pacing between lanes 2 and 3 wins about one
+  deal in six at `distracted`, and one in forty at the other levels.
 - If 200 tries find no deal to keep, the program says so, and exits with 1.
 - Each minute has an announcement of its own, and gets the same one if it's played again. They don't
   affect play.

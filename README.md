@@ -47,6 +47,8 @@ last win in sight was, and how to go back there.
 `--tiebreak` is a house rule. A game that would be a draw, at the door or at closing, goes to
 whichever of you has caused fewer managers. You cause one by joining the other's lane, even if
 there's nothing to halve. Equal counts are still a draw. Maureen doesn't care, and plays as usual.
+The option makes the game easier, since she doesn't play for ties. At `retired`, a player who chooses
+as she does but looks only two moves ahead wins about one deal in six with it, and none without.
 
 With the option, every board has a line under its clock, such as `Managers caused: you 2, Maureen 1.`
 It covers the moves that stand, including those from `--moves`. On the board that `try` draws, it
@@ -129,7 +131,7 @@ proved that no deal skips this, and that the lanes which won there also win in t
 - Answers are quick. The slowest of 4,000 careless games at `retired` took about a second to deal,
   replay and search for its last win.
 - The two households have the same carts.
-- A deal isn't won by a player who chooses as Maureen does but looks only one move ahead, or two at
-  `retired`. Other careless play sometimes wins (see NOTES.md).
+- Without `--tiebreak`, a deal isn't won by a player who chooses as Maureen does but looks only one
+  move ahead, or two at `retired`. Other careless play sometimes wins (see NOTES.md).
 - The search finds a deal well within its 200 tries. No known seed runs out, so the message for that
   is neither proved nor tested.

@@ -44,7 +44,8 @@ const max_tries = 200
 pub type NoDeal {}
 
 // Many scatterings settle the game before it starts. So this tries them until it finds one that a
-// careful player wins and a careless one doesn't, which takes a handful of tries.
+// careful player wins and a careless one doesn't, which takes a handful of tries. A tie isn't a win
+// here, so a tiebreak may still give the careless one the game.
 pub fn find(edit rng: random.Rng, level: Level, tries: Int = max_tries) -> Deal {
   claim terminates
   claim if succeeds { result.game.minutes == 0 and is_fresh(result.game.checkout) }

@@ -6,10 +6,17 @@ test "everyone starts in a queue of four, with a full cart" (seed: u32) {
   expect checkout.items_left(:you) == 32 and checkout.items_left(:maureen) == 32
 }
 
-test "a deal isn't won by careless play" {
+test "a deal isn't won by careless play without the tiebreak" {
   level = each(Level.all)
   var rng = random.new(each(0..5))
   expect rehearse(find(edit rng, level).game, careless_player(level), level) is none
+}
+
+test "careless play can tie a deal, and so win it by the tiebreak" {
+  var rng = random.new(4)
+  played = play_out(find(edit rng, :retired).game, careless_player(:retired), :retired)
+  expect played.lanes.map(lane => "{lane + 1}").join("") == "513234345252"
+  expect played.end.winner(:draw) is none and played.end.winner(:fewer_managers) == :you
 }
 
 test "the search gives up when its tries run out, and never settles for a poor deal" {
