@@ -1,8 +1,7 @@
 # Notes
 
 ## Open questions about the spec
-- **Should hints know about `--tiebreak`?** Its ticket doesn't mention them. For now they do, since
-  otherwise "You can get a draw" could lead to a loss, against rule 7.
+None.
 
 ## Rules that must always hold
 1. The lane I stand in never advances, and nor does Maureen's. Every other lane scans one item.
@@ -53,8 +52,8 @@
 - A hint pictures joining each lane and finishing the game, with Maureen at her level and you
   choosing as a retired Maureen would. It names the win that takes fewest of your turns, counting
   this one, and then the lowest lane. With no win, it names the lowest lane that draws.
-- With `--tiebreak`, a pictured game that ends in a tie counts as the win, loss or draw that it would
-  really be. The pictured moves are the same, since a retired Maureen doesn't care about ties.
+- With `--tiebreak`, hints and the last win in sight count a pictured tie as the option would settle
+  it. The pictured moves are the same, since a retired Maureen doesn't care about ties.
 - A hint that sees no win also gives the last win in sight, and the `undo` that goes back to it.
   That's the latest earlier turn at which a hint would have promised a win, with its lane.
 - `--moves` starts with those lanes joined and answered, and `undo` can take them back. The opening
