@@ -62,3 +62,6 @@ pub fn read_board(lines: [Text]) -> Model {
   expect lines[0][4..] == " pm{closing}. Items left: {counts}."
   model
 }
+
+// Whether a board starts at this line, other than one that `try` pictures.
+pub fn is_heading(line: Str) -> Bool { line.contains("Items left:") and not line.starts_with("?") }
