@@ -63,9 +63,17 @@ test "each line is answered as it arrives" with scenarios {
   })
 }
 
-test "a bad option is refused" with scenarios {
+test "a bad option is refused by name" with scenarios {
+  (options, name) = each(
+    ("--level asleep", "--level"),
+    ("--level asleep --seed 1", "--level"),
+    ("--seed -1", "--seed"),
+    ("--seed 4294967296", "--seed"),
+  )
   with_game(() => {
-    expect run_command(each("--level asleep", "--seed -1", "--seed 4294967296")).exit_code == 2
+    result = run_command(options)
+    expect result.exit_code == 2 and result.stdout == ""
+    expect result.stderr.lines()[0].contains(name)
   })
 }
 

@@ -12,6 +12,21 @@ fn check_transcript(name: Str, options: Str, input: Str) {
   })
 }
 
+test "a mistake in typing is pointed out, and costs no turn" with scenarios {
+  input = "1\ntry 1\n\n6\nlemon\ntry\n2 3\n3\n3\n"
+  check_transcript("mistakes.txt", "--level attentive --seed 2", input)
+}
+
+test "commands may be short, in capitals or among spaces" with scenarios {
+  input = "T 3\nb\n?\nh\n 4 \nQ\n"
+  check_transcript("short_commands.txt", "--level distracted --seed 9 --moves ''", input)
+}
+
+test "the spoiler gives its lanes from the start, and they win" with scenarios {
+  options = "--level retired --seed 4294967295 --moves 323245425"
+  check_transcript("won_by_the_spoiler.txt", options, "spoiler\n2\n3\n")
+}
+
 test "undo takes back the moves that you've made, and no more" with scenarios {
   input = "undo\n2\n1\nundo 3\nu\n1\nundo 0\nUNDO 2\nquit\n"
   check_transcript("undo.txt", "--level attentive --seed 0", input)
@@ -48,6 +63,15 @@ test "a game ends with its verdict, the receipt and, unless you won, the way bac
     ("draw.txt", "--level distracted --seed 6 --moves 53231431512", "hint\n3\n"),
   )
   check_transcript(name, options, input)
+}
+
+test "at closing, the verdict goes by the items left" with scenarios {
+  (name, options, input) = each(
+    ("won_at_closing.txt", "--seed 4 --moves 23232323232323", "try 2\n2\n"),
+    ("lost_at_closing.txt", "--seed 126 --moves 23232323232323", "2\n"),
+    ("drawn_at_closing.txt", "--seed 3 --moves 21312353131323", "1\n"),
+  )
+  check_transcript(name, "--level distracted {options}", input)
 }
 
 test "with --tiebreak, the verdict counts the managers only in a tie" with scenarios {
