@@ -1,7 +1,7 @@
 import random
 import ./deal
 import ./model { model_of }
-import ./positions { game_of }
+import ./positions { game_of, stalled_game }
 import ./relatives { Relative }
 import ./screen { read_board }
 
@@ -58,8 +58,6 @@ test "the players are drawn in every pair of lanes, behind the longest queue or 
 }
 
 test "the board counts down to closing" {
-  cycle: [Lane; 4] = [1, 3, 0, 4]
-  moves = List.filled_by(each(0..=closing_time), minute => cycle[minute % 4])
-  game = game_of("| uncle 5, mother 5, husband 4, mom 2, twin 3 | | |", moves)
+  game = stalled_game("uncle 5, mother 5, husband 4, mom 2, twin 3", each(0..=closing_time))
   expect read_board(draw(game, :draw)) == model_of(game)
 }

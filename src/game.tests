@@ -1,7 +1,7 @@
 import random
 import ./deal
 import ./model { model_of }
-import ./positions { game_of, queues_of }
+import ./positions { game_of, queues_of, random_lane_besides, stalled_game }
 
 test "you have to change lanes, and so does Maureen" {
   lanes: [Lane; 5] = [0, 1, 2, 3, 4]
@@ -50,11 +50,9 @@ test "managers don't decide a game that's won, or one that isn't over" (tie_rule
   expect game_of("| mom 2 | twin 2 | |", [4]).winner(tie_rule) is none
 }
 
-// You keep returning to lane 1, so it scans just 14 items all evening, and never gets to these two.
+// The first three carts take all evening, so the last two are never reached.
 fn stalemate(last_two: Str) -> Outcome? {
-  cycle: [Lane; 4] = [1, 3, 0, 4]
-  moves = List.filled_by(closing_time, minute => cycle[minute % 4])
-  game_of("| uncle 5, mother 5, husband 4, {last_two} | | |", moves).outcome()
+  stalled_game("uncle 5, mother 5, husband 4, {last_two}", closing_time).outcome()
 }
 
 test "closing time settles a stalemate by items left" {
@@ -68,7 +66,7 @@ test "whole games agree with a plain model" (seed: u32) {
   var game = Game(deal.scatter(edit rng))
   var model = model_of(game)
   while not model.is_over() {
-    lane = (model.mover_at + 1 + rng.below(4)) % 5
+    lane = random_lane_besides(edit rng, model.mover_at)
     if not game.allows(lane) { panic("a legal move was refused") }
     imagined = game.after(lane)
     _ = game.play(lane)

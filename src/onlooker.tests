@@ -3,6 +3,7 @@ import random
 import server/scenarios { run_command }
 import ./main { with_game }
 import ./model { Managers, Model }
+import ./positions { random_lane_besides }
 import ./relatives { Relative, Side }
 import ./screen { is_heading, read_board }
 
@@ -151,7 +152,7 @@ test "--tiebreak changes no deal, move, queue, spoiler or receipt" (seed: u32) w
   set_time_limit(120s)
   var rng = random.new(seed), input = "spoiler\n", lane = 0
   for _ in 0..15 {
-    lane = (lane + 1 + rng.below(4)) % 5
+    lane = random_lane_besides(edit rng, lane)
     input.add("try {lane + 1}\n{lane + 1}\n")
   }
 

@@ -1,7 +1,7 @@
 import random
 import ./deal
 import ./model { Model, model_of }
-import ./positions { game_of }
+import ./positions { game_of, random_lane_besides, stalled_game }
 
 test "every level takes a win that's there" (level: Level) {
   expect level.planner.choose(game_of("| | mom 1 | twin 1 |", [])) == 3
@@ -62,7 +62,7 @@ test "the choice is that of a plain search" (seed: u32, moves_ahead: FewMoves, m
   var game = Game(deal.scatter(edit rng))
   while game.outcome() is none {
     expect planner.choose(game) == plain_choice(model_of(game), planner)
-    lane = (game.lane_of(game.mover()) + 1 + rng.below(4)) % 5
+    lane = random_lane_besides(edit rng, game.lane_of(game.mover()))
     if not game.allows(lane) { panic("a legal move was refused") }
     _ = game.play(lane)
   }
@@ -71,10 +71,8 @@ test "the choice is that of a plain search" (seed: u32, moves_ahead: FewMoves, m
 // Random games seldom last until closing.
 test "the choice is that of a plain search as the store closes" {
   planner = Planner { moves_ahead: 4, measure: each(Measure.all) }
-  cycle: [Lane; 4] = [1, 3, 0, 4]
-  moves = List.filled_by(each(25..30), minute => cycle[minute % 4])
-  game =
-    game_of("| uncle 5, mother 5, husband 3, mom {each(1..=4)}, twin 2, dad 1, son 1 | | |", moves)
+  queue = "uncle 5, mother 5, husband 3, mom {each(1..=4)}, twin 2, dad 1, son 1"
+  game = stalled_game(queue, each(25..30))
   if game.outcome() is not none { panic("the game should still be on") }
   expect planner.choose(game) == plain_choice(model_of(game), planner)
 }

@@ -1,6 +1,8 @@
-// Lets a test write a checkout as text: "grandma 2, uncle 1 | | twin 3 | |", front first.
+// Sets up positions for tests, and moves through them. A checkout is written as text, with the
+// front of each queue first: "grandma 2, uncle 1 | | twin 3 | |".
+import random
 import ./checkout { Checkout, Lane, Queues }
-import ./game { Game }
+import ./game { Game, Minutes }
 import ./relatives { Items, Relative, Shopper }
 
 fn read_shopper(text: Str) -> Shopper? {
@@ -36,4 +38,16 @@ pub fn game_of(text: Str, moves: [Lane]) -> Game {
   }
 
   game
+}
+
+// Stalls for this many minutes, with everyone in one queue. It's in lane 1, and you keep returning
+// there, so it scans just 14 items all evening.
+pub fn stalled_game(queue: Str, minutes: Minutes) -> Game {
+  cycle: [Lane; 4] = [1, 3, 0, 4]
+  game_of("| {queue} | | |", List.filled_by(minutes, minute => cycle[minute % 4]))
+}
+
+// A legal move for whoever is in this lane.
+pub fn random_lane_besides(edit rng: random.Rng, lane: Lane) -> Lane {
+  (lane + 1 + rng.below(4)) % 5
 }

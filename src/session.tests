@@ -1,4 +1,5 @@
 import ./model { Model, model_of }
+import ./positions { random_lane_besides }
 import ./screen { read_board }
 
 test "a move gets Maureen's reply, and the prompt leaves out your lane" {
@@ -105,7 +106,7 @@ test parse_command {
 test "try shows the board that the move then makes, all through a game" (seed: u32) {
   var rng = random.new(seed), session = Session(:distracted, seed, each(TieRule.all))
   while not session.is_over() {
-    lane = (session.visit.game.lane_of(:you) + 1 + rng.below(4)) % 5
+    lane = random_lane_besides(edit rng, session.visit.game.lane_of(:you))
     var played = copy session.visit.game
     if not played.allows(lane) { panic("a legal move was refused") }
     _ = played.play(lane)
@@ -304,7 +305,7 @@ test "all through a game, hints and the last win in sight agree with a plain ver
       expect session.respond("hint") == [expected, last_win, way_back, play_on]
     }
 
-    lane = (session.visit.game.lane_of(:you) + 1 + rng.below(4)) % 5 + 1
+    lane = random_lane_besides(edit rng, session.visit.game.lane_of(:you)) + 1
     _ = session.respond("{lane}")
     moves.add("{lane}")
   }
@@ -359,7 +360,7 @@ test "every board shows all that decides who wins, however you got to it" (seed:
   var rng = random.new(seed), session = copy dealt, moves = ""
   var model = model_of(dealt.visit.game, tie_rule)
   while not session.is_over() {
-    lane = (model.mover_at + 1 + rng.below(4)) % 5
+    lane = random_lane_besides(edit rng, model.mover_at)
     check_boards_and_join(edit session, edit model, lane)
 
     moves.add("{lane + 1}")
