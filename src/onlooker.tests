@@ -5,7 +5,7 @@ import ./main { with_game }
 import ./model { Managers, Model }
 import ./positions { random_lane_besides }
 import ./relatives { Relative, Side }
-import ./screen { is_heading, read_board }
+import ./screen { first_board, is_heading }
 
 // Follows a printed game on the model, as someone looking over your shoulder would.
 type Onlooker {
@@ -14,13 +14,6 @@ type Onlooker {
   held_up: List<Relative> = [],  // There's an entry for each minute in your lane.
   managers_caused: Int = 0,
   her_managers: Int = 0,
-}
-
-// Returns the board whose heading is the first of these lines.
-fn board_at(lines: [Text]) -> Model {
-  signs = lines.find_where(line => line.starts_with("[1]")) else panic("a board has no lanes")
-  height = lines[signs..].find_where(line => line.is_empty()) else panic("a board never ends")
-  read_board(lines[..signs + height])
 }
 
 fn Onlooker.see_move(edit self, side: Side, lane: Int) {
@@ -35,7 +28,7 @@ fn Onlooker.see_move(edit self, side: Side, lane: Int) {
 
 fn watch(lines: [Text]) -> Onlooker {
   start = lines.find_where(line => is_heading(line)) else panic("no board was drawn")
-  var onlooker = Onlooker { model: board_at(lines[start..]) }, earlier = List<Onlooker>()
+  var onlooker = Onlooker { model: first_board(lines[start..]) }, earlier = List<Onlooker>()
   for at, line in lines {
     if line.contains("You join lane") { earlier.push(onlooker) }
     if line.starts_with("That never happened.") {
@@ -44,7 +37,7 @@ fn watch(lines: [Text]) -> Onlooker {
       }
     }
 
-    if is_heading(line) { expect board_at(lines[at..]) == onlooker.model }
+    if is_heading(line) { expect first_board(lines[at..]) == onlooker.model }
     for lane in 0..5 {
       if line.ends_with("You join lane {lane + 1}.") { onlooker.see_move(:you, lane) }
       if line.ends_with("Maureen joins lane {lane + 1}.") { onlooker.see_move(:maureen, lane) }

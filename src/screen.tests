@@ -20,6 +20,7 @@ fn read_managers(line: Str) -> Managers? {
   Managers { yours: try yours.to_int(), hers: try (try hers).to_int() }
 }
 
+// Reads lines that hold a board and nothing else.
 pub fn read_board(lines: [Text]) -> Model {
   managers = read_managers(lines[1])
   gap = if managers is none { 1 } else { 2 }
@@ -65,3 +66,17 @@ pub fn read_board(lines: [Text]) -> Model {
 
 // Whether a board starts at this line, other than one that `try` pictures.
 pub fn is_heading(line: Str) -> Bool { line.contains("Items left:") and not line.starts_with("?") }
+
+// Reads the first board among these lines, whether it's real or only pictured.
+pub fn first_board(lines: [Text]) -> Model {
+  top = lines.find_where(line => line.contains("Items left:")) else panic("no board was drawn")
+  rest = lines[top..]
+  signs = rest.find_where(line => line.contains("[1]")) else panic("a board has no lanes")
+  rows = rest[signs..]
+  height = rows.find_where(line => line.is_empty()) else rows.size
+  drawn = rest[..signs + height]
+  if is_heading(drawn[0]) { return read_board(drawn) }
+
+  expect drawn.all(line => line.starts_with("?"))
+  read_board(drawn.map(line => copy line[1..].trim_prefix(" ")))
+}

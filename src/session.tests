@@ -1,6 +1,6 @@
 import ./model { Model, model_of }
 import ./positions { random_lane_besides }
-import ./screen { read_board }
+import ./screen { first_board }
 
 test "a move gets Maureen's reply, and the prompt leaves out your lane" {
   var session = Session(:attentive, 1)
@@ -325,32 +325,25 @@ test "all through a game, hints and the last win in sight agree with a plain ver
   expect farewell[torn_edge + 1..] == ending
 }
 
-// Reads back the board in an answer, whether it's real or only pictured.
-fn board_in(answer: [Text]) -> Model {
-  top = answer.find_where(line => line.contains("Items left:")) else panic("no board was drawn")
-  if not answer[top].starts_with("?") { return read_board(answer[top..]) }
-  pictured = answer.filter_map(line => line.strip_prefix("?"))
-  read_board(pictured.map(line => copy line.trim_prefix(" ")))
-}
-
 // Gets a board in every way that a player can, and checks each against the model. Then it joins
 // this lane, in both the session and the model.
 fn check_boards_and_join(edit session: Session, edit model: Model, lane: Int) {
   before = model
-  expect board_in(session.opening()) == before and board_in(session.respond("board")) == before
+  expect first_board(session.opening()) == before
+    and first_board(session.respond("board")) == before
   for tried in [0, 1, 2, 3, 4].filter(it => it != before.mover_at) {
     var pictured = copy before
     pictured.join(tried)
-    expect board_in(session.respond("try {tried + 1}")) == pictured
+    expect first_board(session.respond("try {tried + 1}")) == pictured
   }
 
   answer = session.respond("{lane + 1}")
   model.join(lane)
   if not model.is_over() { model.join(session.visit.game.lane_of(:maureen)) }
-  expect board_in(answer) == model
+  expect first_board(answer) == model
   if not session.is_over() {
     var undone = copy session
-    expect board_in(undone.respond("undo")) == before
+    expect first_board(undone.respond("undo")) == before
   }
 }
 
@@ -366,7 +359,7 @@ test "every board shows all that decides who wins, however you got to it" (seed:
     moves.add("{lane + 1}")
     var resumed = copy dealt
     resumed.carry_on(moves)
-    expect board_in(resumed.opening()) == model
+    expect first_board(resumed.opening()) == model
   }
 
   expect model.winner() == session.visit.game.winner(tie_rule)
@@ -382,7 +375,7 @@ test "the last board of a tie is enough to tell who has won" {
   )
   tie_rule = each(TieRule.all)
   session = typed(level, seed, lanes, tie_rule)
-  seen = board_in(session.opening())
+  seen = first_board(session.opening())
   expect seen.is_over() and seen.items(:you) == seen.items(:maureen)
   expect seen.winner() == session.visit.game.winner(tie_rule)
 }
