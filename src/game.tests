@@ -76,7 +76,5 @@ test "whole games agree with a plain model" (seed: u32) {
   }
 
   outcome = game.outcome() else panic("the game should be over")
-  for side in Side.all {
-    expect (outcome.winner == side) == (model.items(side) < model.items(side.rival))
-  }
+  expect outcome.winner == model.winner()
 }

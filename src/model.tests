@@ -11,20 +11,26 @@ pub data Model {
   mover_at: Int,
   other_at: Int,
   moves: Int,
-  managers: Managers?,  // They're only counted if they would settle a tie.
+  managers: Managers?,  // They settle a tie, unless they're left out.
 }
 
 pub fn model_of(game: Game, tie_rule: TieRule = :draw) -> Model {
-  managers = Managers { yours: game.managers_caused(:you), hers: game.managers_caused(:maureen) }
-  Model {
+  model = Model {
     lanes: game.checkout.queues.map(
       queue => queue.flat_map(it => List.filled(it.items, it.relative))
     ),
     mover_at: game.lane_of(game.mover()),
     other_at: game.lane_of(game.mover().rival),
     moves: game.minutes,
-    managers: if tie_rule == :fewer_managers { managers } else { none },
+    managers: Managers { yours: game.managers_caused(:you), hers: game.managers_caused(:maureen) },
   }
+
+  model.under(tie_rule)
+}
+
+// Leaves out the managers, unless this rule has them settle a tie.
+pub fn Model.under(self, tie_rule: TieRule) -> Model {
+  Model { ..self, managers: if tie_rule == :fewer_managers { @managers } else { none } }
 }
 
 pub fn Model.people(self, lane: Int) -> List<Relative> {

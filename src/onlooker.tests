@@ -1,6 +1,7 @@
 // Checks whole games, as the real main prints them, against the plain model.
 import random
 import server/scenarios { run_command }
+import ./game { TieRule }
 import ./main { with_game }
 import ./model { Managers, Model }
 import ./positions { random_lane_besides }
@@ -9,26 +10,26 @@ import ./screen { first_board, is_heading }
 
 // Follows a printed game on the model, as someone looking over your shoulder would.
 type Onlooker {
-  model: Model,
+  model: Model,  // This counts the managers, whether or not the boards do.
   your_lanes: List<Int> = [],
   held_up: List<Relative> = [],  // There's an entry for each minute in your lane.
-  managers_caused: Int = 0,
-  her_managers: Int = 0,
 }
+
+fn Onlooker.managers(self) -> Managers { @model.managers else panic("an onlooker always counts") }
 
 fn Onlooker.see_move(edit self, side: Side, lane: Int) {
   expect not @model.is_over() and lane != @model.mover_at
   expect (side == :you) == (@model.moves % 2 == 0)
   if side == :you { @your_lanes.push(lane) }
-  if side == :you and lane == @model.other_at { @managers_caused += 1 }
-  if side == :maureen and lane == @model.other_at { @her_managers += 1 }
   @model.join(lane)
   @held_up += @model.people(@your_lanes[@your_lanes.size - 1])
 }
 
-fn watch(lines: [Text]) -> Onlooker {
-  start = lines.find_where(line => is_heading(line)) else panic("no board was drawn")
-  var onlooker = Onlooker { model: first_board(lines[start..]) }, earlier = List<Onlooker>()
+// Follows a game from its start, and checks each board on the way.
+fn watch(output: Str, tie_rule: TieRule) -> Onlooker {
+  lines = output.lines().map(line => copy line)
+  dealt = Model { ..first_board(lines), managers: Managers { yours: 0, hers: 0 } }
+  var onlooker = Onlooker { model: dealt }, earlier = List<Onlooker>()
   for at, line in lines {
     if line.contains("You join lane") { earlier.push(onlooker) }
     if line.starts_with("That never happened.") {
@@ -37,7 +38,10 @@ fn watch(lines: [Text]) -> Onlooker {
       }
     }
 
-    if is_heading(line) { expect first_board(lines[at..]) == onlooker.model }
+    if is_heading(line) {
+      expect first_board(lines[at..]) == onlooker.model.under(tie_rule)
+    }
+
     for lane in 0..5 {
       if line.ends_with("You join lane {lane + 1}.") { onlooker.see_move(:you, lane) }
       if line.ends_with("Maureen joins lane {lane + 1}.") { onlooker.see_move(:maureen, lane) }
@@ -47,8 +51,8 @@ fn watch(lines: [Text]) -> Onlooker {
   onlooker
 }
 
-fn has_receipt_row(lines: [Text], row: Str) -> Bool {
-  lines.any(line => line.words().list().join(" ") == "| {row} |")
+fn has_receipt_row(output: Str, row: Str) -> Bool {
+  output.lines().any(line => line.words().list().join(" ") == "| {row} |")
 }
 
 test "a printed game follows the rules, from the first board to the receipt" (seed: u32)
@@ -73,22 +77,22 @@ test "a printed game follows the rules, from the first board to the receipt" (se
   with_game(() => {
     result = run_command("--seed {seed} --level distracted", input: input)
     expect result.exit_code == 0 and result.stdout.contains("Maureen is distracted")
-    lines = result.stdout.lines().map(line => copy line)
-    seen = watch(lines)
+    output = result.stdout
+    seen = watch(output, :draw)
     expect seen.model.is_over()
     expect seen.your_lanes == legal_lanes[1..1 + seen.your_lanes.size]
 
-    lead = seen.model.items(:maureen) - seen.model.items(:you)
-    expect result.stdout.contains("You win") == (lead > 0)
-    expect result.stdout.contains("Maureen wins") == (lead < 0)
-    expect result.stdout.contains("It's a draw") == (lead == 0)
+    winner = seen.model.under(:draw).winner()
+    expect output.contains("You win") == (winner == :you)
+    expect output.contains("Maureen wins") == (winner == :maureen)
+    expect output.contains("It's a draw") == (winner is none)
 
     yours = seen.held_up.count(it => it.side == :you)
-    expect has_receipt_row(lines, "TOTAL WAITING {seen.model.moves} MIN")
-    expect has_receipt_row(lines, "YOUR FAMILY, HELD UP BY YOU {yours} MIN")
-    expect has_receipt_row(lines, "HER FAMILY, HELD UP BY YOU {seen.held_up.size - yours} MIN")
-    expect has_receipt_row(lines, "MANAGERS CAUSED {seen.managers_caused}")
-    expect has_receipt_row(lines, "MOVES RETURNED {returned}") == (returned > 0)
+    expect has_receipt_row(output, "TOTAL WAITING {seen.model.moves} MIN")
+    expect has_receipt_row(output, "YOUR FAMILY, HELD UP BY YOU {yours} MIN")
+    expect has_receipt_row(output, "HER FAMILY, HELD UP BY YOU {seen.held_up.size - yours} MIN")
+    expect has_receipt_row(output, "MANAGERS CAUSED {seen.managers().yours}")
+    expect has_receipt_row(output, "MOVES RETURNED {returned}") == (returned > 0)
   })
 }
 
@@ -112,20 +116,18 @@ fn without_manager_counts(output: Str) -> Text {
 // up to the end of the receipt. Returns whether it was a tie.
 fn compare_tiebreak(options: Str, input: Str) -> Bool {
   usual = run_command(options, input: input).stdout
-  seen = watch(usual.lines().map(line => copy line))
+  seen = watch(usual, :draw)
   expect seen.model.is_over()
 
   rule = "- A tie goes to whichever of you has caused fewer managers."
   var expected = usual.replace("items left wins.\n", "items left wins.\n{rule}\n")
-  is_tie = seen.model.items(:you) == seen.model.items(:maureen)
+  is_tie = seen.model.under(:draw).winner() is none
   if is_tie {
-    (yours, hers) = (seen.managers_caused, seen.her_managers)
-    ruling = if yours < hers {
-      "You win."
-    } else if yours > hers {
-      "Maureen wins."
-    } else {
-      "It's a draw."
+    Managers { yours, hers } = seen.managers()
+    ruling = match seen.model.winner() {
+      some(:you) => "You win."
+      some(:maureen) => "Maureen wins."
+      none => "It's a draw."
     }
 
     expected =
@@ -133,8 +135,7 @@ fn compare_tiebreak(options: Str, input: Str) -> Bool {
   }
 
   printed = run_command("{options} --tiebreak", input: input).stdout
-  expect watch(printed.lines().map(line => copy line)).model.managers
-    == Managers { yours: seen.managers_caused, hers: seen.her_managers }
+  expect watch(printed, :fewer_managers) == seen
   expect without_manager_counts(printed).cut_text("\nThis deal can").0
     == expected.cut_text("\nThis deal can").0
   expect printed.contains("To try again") == not printed.contains("You win")

@@ -256,29 +256,29 @@ test "a win by the tiebreak can be the last win in sight" {
   expect session.respond("hint") == ["Join lane 3. You can win in 8 turns."]
 }
 
-// Above zero if you've won. The managers are counted from the story, and not by the game.
-fn plain_lead(session: Session) -> Int {
-  store = session.visit.game.checkout
-  lead = store.items_left(:maureen) - store.items_left(:you)
-  if lead != 0 or session.tie_rule == :draw { return lead }
-  managers = session.visit.turns.filter(turn => turn.transfer is not none)
-  managers.count(turn => turn.mover == :maureen) - managers.count(turn => turn.mover == :you)
+// Joins this lane in the session, and has the model follow the round. Returns the session's answer.
+fn join_in_both(edit session: Session, edit model: Model, lane: Lane) -> List<Text> {
+  answer = session.respond("{lane + 1}")
+  model.join(lane)
+  if not model.is_over() { model.join(session.visit.game.lane_of(:maureen)) }
+  answer
 }
 
 // The first line of a hint, worked out from the rule's words by playing each lane in a real
-// session.
-fn plain_hint(session: Session) -> Text {
+// session. It's the model that says who has won, and not the game.
+fn plain_hint(session: Session, model: Model) -> Text {
   var wins = List<(Int, Int)>(), draws = List<Int>()
-  for lane in [1, 2, 3, 4, 5].filter(it => it != session.visit.game.lane_of(:you) + 1) {
-    var pictured = copy session, turns = 1
-    _ = pictured.respond("{lane}")
+  for lane in [0, 1, 2, 3, 4].filter(it => it != model.mover_at) {
+    var pictured = copy session, end = copy model, turns = 1
+    _ = join_in_both(edit pictured, edit end, lane)
     while pictured.visit.game.outcome() is none {
-      _ = pictured.respond("{Level.retired.planner.choose(pictured.visit.game) + 1}")
+      next = Level.retired.planner.choose(pictured.visit.game)
+      _ = join_in_both(edit pictured, edit end, next)
       turns += 1
     }
 
-    if plain_lead(pictured) > 0 { wins.push((turns, lane)) }
-    if plain_lead(pictured) == 0 { draws.push(lane) }
+    if end.winner() == :you { wins.push((turns, lane + 1)) }
+    if end.winner() is none { draws.push(lane + 1) }
   }
 
   match (wins.sorted().first(), draws.first()) {
@@ -293,9 +293,10 @@ test "all through a game, hints and the last win in sight agree with a plain ver
   set_time_limit(120s)
   tie_rule = each(TieRule.all)
   var rng = random.new(seed), session = Session(:distracted, seed, tie_rule)
+  var model = model_of(session.visit.game, tie_rule)
   var moves = "", last_win = "", moves_to_last_win = ""
   while not session.is_over() {
-    expected = plain_hint(session)
+    expected = plain_hint(session, model)
     if expected.contains("You can win") {
       last_win = "The last win in sight was at 8:{30 + 2 * moves.size}, by lane {expected[10..11]}."
       moves_to_last_win = moves
@@ -305,13 +306,13 @@ test "all through a game, hints and the last win in sight agree with a plain ver
       expect session.respond("hint") == [expected, last_win, way_back, play_on]
     }
 
-    lane = random_lane_besides(edit rng, session.visit.game.lane_of(:you)) + 1
-    _ = session.respond("{lane}")
-    moves.add("{lane}")
+    lane = random_lane_besides(edit rng, model.mover_at)
+    _ = join_in_both(edit session, edit model, lane)
+    moves.add("{lane + 1}")
   }
 
   var ending = List<Text>()
-  if plain_lead(session) <= 0 {
+  if model.winner() != :you {
     options = "--level distracted --seed {seed}"
     tiebreak = if tie_rule == :draw { "" } else { " --tiebreak" }
     ending += ["", "This deal can be won. To try again, use {options}{tiebreak}", last_win]
@@ -337,9 +338,7 @@ fn check_boards_and_join(edit session: Session, edit model: Model, lane: Int) {
     expect first_board(session.respond("try {tried + 1}")) == pictured
   }
 
-  answer = session.respond("{lane + 1}")
-  model.join(lane)
-  if not model.is_over() { model.join(session.visit.game.lane_of(:maureen)) }
+  answer = join_in_both(edit session, edit model, lane)
   expect first_board(answer) == model
   if not session.is_over() {
     var undone = copy session
