@@ -37,8 +37,8 @@ spec fn face_value(measure: Measure, game: Game) -> Int {
 
   side = game.mover()
   if game.outcome() is some(outcome) {
-    if outcome.winner == side { return win - game.minutes }
-    return if outcome.winner is none { 0 } else { game.minutes - win }
+    if outcome.leader == side { return win - game.minutes }
+    return if outcome.leader is none { 0 } else { game.minutes - win }
   }
 
   proof burden_is_small(measure, game.checkout, side)

@@ -46,7 +46,7 @@ fn column(game: Game, lane: Lane) -> List<Text> {
   cells
 }
 
-pub fn draw(game: Game, tie_rule: TieRule) -> List<Text> {
+pub fn render(game: Game, tie_rule: TieRule) -> List<Text> {
   columns = List.filled_by(lane_count, lane => column(game, lane))
   var lines: List<Text> = [heading(game)]
   if tie_rule == :fewer_managers { lines.push(manager_counts(game)) }

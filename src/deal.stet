@@ -78,7 +78,7 @@ fn rehearse(take start: Game, stand_in: Planner, level: Level) -> List<Lane>? {
   claim if result is not none { stand_in_wins(old start, stand_in, level) }
 
   played = play_out(start, stand_in, level)
-  if played.end.outcome()?.winner == :you { played.lanes } else { none }
+  if played.end.outcome()?.leader == :you { played.lanes } else { none }
 }
 
 // The lanes that a stand-in joined, and the game when it was over.
@@ -126,7 +126,7 @@ spec fn after_rounds(start: Game, level: Level, lanes: [Lane]) -> Game? {
 
 // You may join each of these lanes in turn, and doing so beats Maureen.
 pub spec fn lanes_win(start: Game, level: Level, lanes: [Lane]) -> Bool {
-  after_rounds(start, level, lanes) is some(end) and end.outcome()?.winner == :you
+  after_rounds(start, level, lanes) is some(end) and end.outcome()?.leader == :you
 }
 
 // The game's end if the stand-in chooses all of your moves from here.
@@ -145,7 +145,7 @@ pub fn choice(game: Game, stand_in: Planner) -> Lane? {
 }
 
 pub spec fn stand_in_wins(game: Game, stand_in: Planner, level: Level) -> Bool {
-  played_out(game, stand_in, level) is some(end) and end.outcome()?.winner == :you
+  played_out(game, stand_in, level) is some(end) and end.outcome()?.leader == :you
 }
 
 // How many turns you've had in between, if it was your turn at the start.

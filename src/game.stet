@@ -22,11 +22,12 @@ pub type Game {
 
 pub type Ending = out | closing
 
-// How the race ended, which is all that Maureen cares about. There's no winner in a tie.
-pub data Outcome { ending: Ending, winner: Side? }
+// How the race ended, which is all that Maureen cares about. The leader was first out, or had fewer
+// items left at closing. A tie has none, though `Game.winner` may still give someone the game.
+pub data Outcome { ending: Ending, leader: Side? }
 
 // What comes of a tie. It has no say in how the game is played, so a game doesn't hold one.
-pub type TieRule = draw | fewer_managers
+pub type TieRule = no_tiebreak | fewer_managers
 
 pub fn Game.new(take checkout: Checkout) -> Game {
   claim result.checkout == old checkout and result.minutes == 0
@@ -61,7 +62,7 @@ pub fn Game.outcome(self) -> Outcome? {
   claim (result is not none) == (is_anyone_out or @minutes == closing_time)
   claim if result is some(outcome) {
     (outcome.ending == :out) == is_anyone_out and every side: Side {
-      (outcome.winner == side)
+      (outcome.leader == side)
         == if is_anyone_out {
           @checkout.is_out(side) and not @checkout.is_out(side.rival)
         } else {
@@ -71,11 +72,11 @@ pub fn Game.outcome(self) -> Outcome? {
   }
 
   match (@checkout.is_out(:you), @checkout.is_out(:maureen)) {
-    (true, true) => Outcome { ending: :out, winner: none }
-    (true, false) => Outcome { ending: :out, winner: :you }
-    (false, true) => Outcome { ending: :out, winner: :maureen }
+    (true, true) => Outcome { ending: :out, leader: none }
+    (true, false) => Outcome { ending: :out, leader: :you }
+    (false, true) => Outcome { ending: :out, leader: :maureen }
     (false, false) if @minutes < closing_time => none
-    (false, false) => Outcome { ending: :closing, winner: @leader() }
+    (false, false) => Outcome { ending: :closing, leader: @leader() }
   }
 }
 
@@ -89,10 +90,10 @@ fn side_with_fewer(yours: Int, hers: Int) -> Side? {
 
 // Who has won, once any tie is settled. Returns none for a draw, and while the game goes on.
 pub fn Game.winner(self, tie_rule: TieRule) -> Side? {
-  spec is_tie = @outcome() is some(ended) and ended.winner is none
+  spec is_tie = @outcome() is some(ended) and ended.leader is none
 
   // A tiebreak never takes a win away, and never decides a game that isn't over.
-  claim if not is_tie or tie_rule == :draw { result == @outcome()?.winner }
+  claim if not is_tie or tie_rule == :no_tiebreak { result == @outcome()?.leader }
   claim if is_tie and tie_rule == :fewer_managers {
     every side: Side {
       (result == side) == (@managers_caused(side) < @managers_caused(side.rival))
@@ -100,7 +101,7 @@ pub fn Game.winner(self, tie_rule: TieRule) -> Side? {
   }
 
   outcome = try @outcome()
-  if outcome.winner is not none or tie_rule == :draw { return outcome.winner }
+  if outcome.leader is not none or tie_rule == :no_tiebreak { return outcome.leader }
   side_with_fewer(@your_managers, @maureens_managers)
 }
 

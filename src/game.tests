@@ -26,9 +26,9 @@ test "the manager comes before the scan, for either player" {
 test "the first household out wins, and a dead heat is a draw" {
   position = "| mom 1 | twin 1 | |"
   expect game_of(position, []).outcome() is none
-  expect game_of(position, [2]).outcome() == Outcome { ending: :out, winner: :you }
-  expect game_of(position, [1]).outcome() == Outcome { ending: :out, winner: :maureen }
-  expect game_of(position, [3]).outcome() == Outcome { ending: :out, winner: none }
+  expect game_of(position, [2]).outcome() == Outcome { ending: :out, leader: :you }
+  expect game_of(position, [1]).outcome() == Outcome { ending: :out, leader: :maureen }
+  expect game_of(position, [3]).outcome() == Outcome { ending: :out, leader: none }
   expect not game_of(position, [3]).allows(0)
 }
 
@@ -40,8 +40,8 @@ test "joining the other's lane causes a manager, even with nothing to halve" {
 test "a tiebreak gives a tie to whoever caused fewer managers" {
   (moves, winner): ([Lane; 2], Side?) = each(([3, 3], :you), ([4, 3], :maureen), ([3, 0], none))
   game = game_of("| mom 2 | twin 2 | |", moves)
-  expect game.outcome() == Outcome { ending: :out, winner: none }
-  expect game.winner(:fewer_managers) == winner and game.winner(:draw) is none
+  expect game.outcome() == Outcome { ending: :out, leader: none }
+  expect game.winner(:fewer_managers) == winner and game.winner(:no_tiebreak) is none
 }
 
 test "managers don't decide a game that's won, or one that isn't over" (tie_rule: TieRule) {
@@ -56,9 +56,9 @@ fn stalemate(last_two: Str) -> Outcome? {
 }
 
 test "closing time settles a stalemate by items left" {
-  expect stalemate("mom 2, twin 3") == Outcome { ending: :closing, winner: :you }
-  expect stalemate("mom 4, twin 3") == Outcome { ending: :closing, winner: :maureen }
-  expect stalemate("mom 3, twin 3") == Outcome { ending: :closing, winner: none }
+  expect stalemate("mom 2, twin 3") == Outcome { ending: :closing, leader: :you }
+  expect stalemate("mom 4, twin 3") == Outcome { ending: :closing, leader: :maureen }
+  expect stalemate("mom 3, twin 3") == Outcome { ending: :closing, leader: none }
 }
 
 test "whole games agree with a plain model" (seed: u32) {
@@ -76,5 +76,5 @@ test "whole games agree with a plain model" (seed: u32) {
   }
 
   outcome = game.outcome() else panic("the game should be over")
-  expect outcome.winner == model.winner()
+  expect outcome.leader == model.winner()
 }

@@ -8,19 +8,19 @@ test "a hint names the lowest lane that wins soonest" (level: Level, tie_rule: T
 
 test "a hint settles for the lowest draw, or for nothing" (level: Level) {
   // Her twin can't be stopped, since you have to leave lane 0.
-  expect find(game_of("twin 1 | mom 1 | | |", []), level, :draw) == :draw(2)
-  expect find(game_of("twin 1 | mom 2 | | |", []), level, :draw) == :nothing
+  expect find(game_of("twin 1 | mom 1 | | |", []), level, :no_tiebreak) == :draw(2)
+  expect find(game_of("twin 1 | mom 2 | | |", []), level, :no_tiebreak) == :nothing
 }
 
 test "a hint doesn't offer a draw that the tiebreak would give to Maureen" (level: Level) {
   game = game_of("| mom 3 | | | twin 1", [4, 3])
-  expect find(game, level, :draw) == :draw(0)
+  expect find(game, level, :no_tiebreak) == :draw(0)
   expect find(game, level, :fewer_managers) == :nothing
 }
 
 test "a hint offers a win that only the tiebreak gives you" (level: Level) {
   game = game_of("| mom 5 | twin 3 | |", [3, 3, 2, 4])
-  expect find(game, level, :draw) == :draw(0)
+  expect find(game, level, :no_tiebreak) == :draw(0)
   expect find(game, level, :fewer_managers) == :win(0, 1)
 }
 

@@ -35,7 +35,7 @@ fn main() -> u8 {
   }
 
   seed = options.seed else u32(Random.below(1_000_000))
-  tie_rule: TieRule = if options.tiebreak { :fewer_managers } else { :draw }
+  tie_rule: TieRule = if options.tiebreak { :fewer_managers } else { :no_tiebreak }
   var session = Session(options.level, seed, tie_rule) catch deal.NoDeal(_) {
     return io.report(1, "whichever: seed {seed} gives no fair deal. Try another.")
   }

@@ -14,7 +14,7 @@ pub data Model {
   managers: Managers?,  // They settle a tie, unless they're left out.
 }
 
-pub fn model_of(game: Game, tie_rule: TieRule = :draw) -> Model {
+pub fn model_of(game: Game, tie_rule: TieRule = :no_tiebreak) -> Model {
   model = Model {
     lanes: game.checkout.queues.map(
       queue => queue.flat_map(it => List.filled(it.items, it.relative))

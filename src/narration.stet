@@ -20,7 +20,7 @@ const usual_rules = """
 
 pub fn rules(tie_rule: TieRule) -> Text {
   match tie_rule {
-    :draw => usual_rules
+    :no_tiebreak => usual_rules
     :fewer_managers => "{usual_rules}\n- A tie goes to whichever of you has caused fewer managers."
   }
 }
@@ -66,7 +66,7 @@ table describe_tie(ending: Ending) -> Str {
 }
 
 pub fn describe_outcome(outcome: Outcome) -> Text {
-  match (outcome.ending, outcome.winner) {
+  match (outcome.ending, outcome.leader) {
     (:out, some(:you)) => "Your household is out. You win. They leave without you."
     (:out, some(:maureen)) => "Her household is out. Maureen wins. She says it was nice to see you."
     (:out, none) => "{describe_tie(:out)} It's a draw."

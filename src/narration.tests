@@ -21,9 +21,9 @@ test "a turn says who moved, why the lane stopped, who was sent where, and who g
 
 test "the verdict names the winner" (outcome: Outcome) {
   words = describe_outcome(outcome)
-  expect words.contains("You win") == (outcome.winner == :you)
-  expect words.contains("Maureen wins") == (outcome.winner == :maureen)
-  expect words.contains("draw") == (outcome.winner is none)
+  expect words.contains("You win") == (outcome.leader == :you)
+  expect words.contains("Maureen wins") == (outcome.leader == :maureen)
+  expect words.contains("draw") == (outcome.leader is none)
   expect words.contains("closes") == (outcome.ending == :closing)
 }
 

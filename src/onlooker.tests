@@ -78,11 +78,11 @@ test "a printed game follows the rules, from the first board to the receipt" (se
     result = run_command("--seed {seed} --level distracted", input: input)
     expect result.exit_code == 0 and result.stdout.contains("Maureen is distracted")
     output = result.stdout
-    seen = watch(output, :draw)
+    seen = watch(output, :no_tiebreak)
     expect seen.model.is_over()
     expect seen.your_lanes == legal_lanes[1..1 + seen.your_lanes.size]
 
-    winner = seen.model.under(:draw).winner()
+    winner = seen.model.under(:no_tiebreak).winner()
     expect output.contains("You win") == (winner == :you)
     expect output.contains("Maureen wins") == (winner == :maureen)
     expect output.contains("It's a draw") == (winner is none)
@@ -116,12 +116,12 @@ fn without_manager_counts(output: Str) -> Text {
 // up to the end of the receipt. Returns whether it was a tie.
 fn compare_tiebreak(options: Str, input: Str) -> Bool {
   usual = run_command(options, input: input).stdout
-  seen = watch(usual, :draw)
+  seen = watch(usual, :no_tiebreak)
   expect seen.model.is_over()
 
   rule = "- A tie goes to whichever of you has caused fewer managers."
   var expected = usual.replace("items left wins.\n", "items left wins.\n{rule}\n")
-  is_tie = seen.model.under(:draw).winner() is none
+  is_tie = seen.model.under(:no_tiebreak).winner() is none
   if is_tie {
     Managers { yours, hers } = seen.managers()
     ruling = match seen.model.winner() {

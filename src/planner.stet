@@ -99,7 +99,7 @@ fn Planner.judge(self, game: Game) -> Int {
 
   side = game.mover()
   if game.outcome() is some(outcome) {
-    winner = outcome.winner else return 0
+    winner = outcome.leader else return 0
 
     // Win soon, and lose late, in case the other player slips.
     return if winner == side { win - game.minutes } else { game.minutes - win }

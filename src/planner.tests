@@ -89,7 +89,7 @@ fn lead(level: Level, rival: Level) -> Int {
         game = game.after(planner.choose(game))
       }
 
-      if game.outcome()?.winner is some(winner) {
+      if game.outcome()?.leader is some(winner) {
         total += if winner == side { 1 } else { -1 }
       }
     }

@@ -99,7 +99,7 @@ fn after_typing(visit: Visit, level: Level, lane: Lane) -> Visit? {
   next
 }
 
-pub fn Session.new(level: Level, seed: u32, tie_rule: TieRule = :draw) -> Session {
+pub fn Session.new(level: Level, seed: u32, tie_rule: TieRule = :no_tiebreak) -> Session {
   claim terminates
   claim if succeeds {
     result.level == level and result.seed == seed and result.visit.game.minutes == 0
@@ -176,7 +176,7 @@ pub fn Session.opening(self) -> List<Text> {
     if @lanes.is_empty() { narration.first_announcement } else { "You've been here since 8:30." },
     "",
   ]
-  lines + board.draw(@visit.game, @tie_rule)
+  lines + board.render(@visit.game, @tie_rule)
 }
 
 pub fn Session.prompt(self) -> Text {
@@ -220,7 +220,7 @@ pub fn Session.respond(edit self, line: Str) -> List<Text> {
   claim @moves_returned == old @moves_returned + undone
   claim @hints_asked == old @hints_asked + if parse_command(line) == :hint { 1 } else { 0 }
   claim @seed == old @seed and @winning_lanes == old @winning_lanes
-  claim if parse_command(line) == :board { result == board.draw(before, @tie_rule) }
+  claim if parse_command(line) == :board { result == board.render(before, @tie_rule) }
   claim if parse_command(line) == :hint { starts_with_hint(result, before, @level, @tie_rule) }
   claim if parse_command(line) == :hint { wins_or_warns(result, before, @level, @tie_rule) }
   claim @has_quit == (parse_command(line) == :quit)
@@ -237,7 +237,7 @@ pub fn Session.respond(edit self, line: Str) -> List<Text> {
       @hints_asked += 1
       @advice()
     }
-    :board => board.draw(@visit.game, @tie_rule)
+    :board => board.render(@visit.game, @tie_rule)
     :spoiler => [
       "From the start, these lanes win: {@winning_lanes.map(lane => "{lane + 1}").join(" ")}",
     ]
@@ -260,7 +260,7 @@ fn Session.join(edit self, lane: Lane) -> List<Text> {
   @earlier.push(@visit)
   var lines = play_round(edit @visit, lane, @level)
   lines.push("")
-  lines + board.draw(@visit.game, @tie_rule)
+  lines + board.render(@visit.game, @tie_rule)
 }
 
 fn Session.undo(edit self, count: UndoCount) -> List<Text> {
@@ -280,7 +280,7 @@ fn Session.undo(edit self, count: UndoCount) -> List<Text> {
   @earlier.truncate(standing)
   @moves_returned += count
   lines: List<Text> = ["That never happened. It's {board.clock(@visit.game.minutes)} again.", ""]
-  lines + board.draw(@visit.game, @tie_rule)
+  lines + board.render(@visit.game, @tie_rule)
 }
 
 fn Session.advice(self) -> List<Text> {
@@ -332,7 +332,7 @@ fn preview(game: Game, tie_rule: TieRule, lane: Lane) -> List<Text> {
   }
 
   var lines: List<Text> = ["You picture yourself in lane {lane + 1}, {sequel}.", ""]
-  lines += board.draw(pictured, tie_rule).map(line => "? {line}".trim_end())
+  lines += board.render(pictured, tie_rule).map(line => "? {line}".trim_end())
   lines + ["", "You haven't actually moved."]
 }
 
@@ -373,7 +373,7 @@ spec fn wins_or_warns(lines: [Text], game: Game, level: Level, tie_rule: TieRule
 }
 
 spec fn ends_with_board(lines: [Text], game: Game, tie_rule: TieRule) -> Bool {
-  drawn = board.draw(game, tie_rule)
+  drawn = board.render(game, tie_rule)
   lines.size >= drawn.size and lines[lines.size - drawn.size..] == drawn
 }
 
@@ -402,7 +402,7 @@ fn play_round(edit visit: Visit, lane: Lane, level: Level) -> List<Text> {
 pub fn Session.farewell(self) -> List<Text> {
   claim if @visit.game.outcome() is some(outcome) {
     result.first()
-      == if outcome.winner is none and @tie_rule == :fewer_managers {
+      == if outcome.leader is none and @tie_rule == :fewer_managers {
         narration.describe_tiebreak(@visit.game, outcome.ending)
       } else {
         narration.describe_outcome(outcome)
@@ -410,7 +410,7 @@ pub fn Session.farewell(self) -> List<Text> {
   }
 
   verdict: Text = match @visit.game.outcome() {
-    some(outcome) if outcome.winner is none and @tie_rule == :fewer_managers =>
+    some(outcome) if outcome.leader is none and @tie_rule == :fewer_managers =>
       narration.describe_tiebreak(@visit.game, outcome.ending)
     some(outcome) => narration.describe_outcome(outcome)
     none => "You put down the lemon and go. Your lane moves."

@@ -62,7 +62,7 @@ test "the spoiler wins the game" {
     _ = session.respond(lane)
   }
 
-  expect session.visit.game.outcome()?.winner == :you
+  expect session.visit.game.outcome()?.leader == :you
   expect not session.farewell().any(line => line.contains("try again"))
 }
 
@@ -112,7 +112,7 @@ test "try shows the board that the move then makes, all through a game" (seed: u
     _ = played.play(lane)
     pictured = session.respond("try {lane + 1}").filter_map(line => line.strip_prefix("?"))
     expect pictured.map(line => line.trim_prefix(" ")).join("\n")
-      == board.draw(played, session.tie_rule).join("\n")
+      == board.render(played, session.tie_rule).join("\n")
     _ = session.respond("{lane + 1}")
   }
 }
@@ -143,7 +143,7 @@ test "what try says comes next is what does, for every lane all through a game" 
 }
 
 // A session in which just these lanes have been typed, as in "212".
-fn typed(level: Level, seed: u32, lanes: Str, tie_rule: TieRule = :draw) -> Session {
+fn typed(level: Level, seed: u32, lanes: Str, tie_rule: TieRule = :no_tiebreak) -> Session {
   var session = Session(level, seed, tie_rule)
   for lane in lanes.chars { _ = session.respond("{lane}") }
   session
@@ -314,7 +314,7 @@ test "all through a game, hints and the last win in sight agree with a plain ver
   var ending = List<Text>()
   if model.winner() != :you {
     options = "--level distracted --seed {seed}"
-    tiebreak = if tie_rule == :draw { "" } else { " --tiebreak" }
+    tiebreak = if tie_rule == :no_tiebreak { "" } else { " --tiebreak" }
     ending += ["", "This deal can be won. To try again, use {options}{tiebreak}", last_win]
     if moves_to_last_win != "" {
       ending.push("To go back, use {options} --moves {moves_to_last_win}{tiebreak}")
