@@ -1,5 +1,5 @@
 // Draws the store, with the registers at the top. It's plain ASCII, and fits in 80 columns.
-import ./checkout { Lane, lane_count }
+import ./checkout { Lane, lane_count, lane_number }
 import ./game { Game, Minutes, TieRule, closing_time }
 import ./relatives { Shopper, Side }
 
@@ -39,7 +39,8 @@ fn shopper_cell(shopper: Shopper) -> Text {
 
 fn column(game: Game, lane: Lane) -> List<Text> {
   players = Side.all.filter(side => game.lane_of(side) == lane)
-  sign = if players.is_empty() { "[{lane + 1}]" } else { "[{lane + 1}] STOPPED " }
+  number = lane_number(lane)
+  sign = if players.is_empty() { "[{number}]" } else { "[{number}] STOPPED " }
   var cells: List<Text> = [sign.pad_end(column_width, '=')]
   for shopper in game.checkout.queues[lane] { cells.push(shopper_cell(shopper)) }
   for side in players { cells.push(player_mark(side)) }

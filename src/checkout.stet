@@ -6,6 +6,9 @@ pub const lane_count = 5
 // Lanes count from 0 here, and from 1 wherever a player sees them.
 pub type Lane = Int where 0 <= it < lane_count
 
+// The number on the lane's sign.
+pub fn lane_number(lane: Lane) -> Int { lane + 1 }
+
 // In each queue, the first shopper is at the register.
 pub type Queues = [List<Shopper>; lane_count]
 

@@ -1,6 +1,6 @@
 // Puts what happens into words.
 import ./board { clock, manager_counts }
-import ./checkout { Transfer }
+import ./checkout { Transfer, lane_number }
 import ./game { Ending, Game, Outcome, TieRule }
 import ./hint { Hint }
 import ./relatives { Relative }
@@ -44,7 +44,7 @@ fn describe_manager(transfer: Transfer) -> Text {
     return "A manager comes, finds nothing to halve, and leaves."
   }
 
-  "A manager sends {names(transfer.relatives)} to lane {transfer.to + 1}."
+  "A manager sends {names(transfer.relatives)} to lane {lane_number(transfer.to)}."
 }
 
 pub fn describe_turn(turn: Turn) -> List<Text> {
@@ -53,8 +53,8 @@ pub fn describe_turn(turn: Turn) -> List<Text> {
     :maureen => "Maureen joins"
   }
 
-  var lines: List<Text> = ["{clock(turn.started)}  {joins} lane {turn.lane + 1}."]
-  lines.push("      \"Lane {turn.lane + 1} is paused {turn.stoppage.reason}.\"")
+  var lines: List<Text> = ["{clock(turn.started)}  {joins} lane {lane_number(turn.lane)}."]
+  lines.push("      \"Lane {lane_number(turn.lane)} is paused {turn.stoppage.reason}.\"")
   if turn.transfer is some(transfer) { lines.push("      {describe_manager(transfer)}") }
   if not turn.went_outside.is_empty() { lines.push("      Out: {names(turn.went_outside)}.") }
   lines
@@ -90,8 +90,9 @@ pub fn describe_tiebreak(game: Game, ending: Ending) -> Text {
 
 pub fn describe_hint(hint: Hint) -> Text {
   match hint {
-    :win(lane, turns) => "Join lane {lane + 1}. You can win in {turns.with_noun("turn", "turns")}."
-    :draw(lane) => "Join lane {lane + 1}. You can get a draw."
+    :win(lane, turns) =>
+      "Join lane {lane_number(lane)}. You can win in {turns.with_noun("turn", "turns")}."
+    :draw(lane) => "Join lane {lane_number(lane)}. You can get a draw."
     :nothing => "No win or draw is in sight."
   }
 }

@@ -1,6 +1,7 @@
 // The final receipt, which itemizes your waiting.
 import unicode
 import ./board { clock }
+import ./checkout { lane_number }
 import ./relatives { Relative, Side }
 import ./visit { Visit }
 
@@ -15,7 +16,7 @@ fn waiting_rows(visit: Visit) -> List<Text> {
   visit.turns.chunks(2).map(round => {
     yours = round[0]
     row(
-      "{clock(yours.started)} LANE {yours.lane + 1} {yours.stoppage.entry}",
+      "{clock(yours.started)} LANE {lane_number(yours.lane)} {yours.stoppage.entry}",
       in_minutes(round.size),
     )
   })

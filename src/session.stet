@@ -1,7 +1,7 @@
 // The conversation with the player: a line comes in, and lines go out.
 import random
 import ./board
-import ./checkout { Lane, lane_count }
+import ./checkout { Lane, lane_count, lane_number }
 import ./deal
 import ./game { Game, TieRule, closing_time, is_move }
 import ./hint { LastWin }
@@ -181,7 +181,7 @@ pub fn Session.opening(self) -> List<Text> {
 
 pub fn Session.prompt(self) -> Text {
   lanes = List.filled_by(lane_count, lane => lane).filter(lane => @visit.game.allows(lane))
-  "Which lane: {narration.list_of(lanes.map(lane => "{lane + 1}"), "or")}?"
+  "Which lane: {narration.list_of(lanes.map(lane => "{lane_number(lane)}"), "or")}?"
 }
 
 pub fn Session.respond(edit self, line: Str) -> List<Text> {
@@ -228,7 +228,7 @@ pub fn Session.respond(edit self, line: Str) -> List<Text> {
   command = parse_command(line) else return ["Unexpected item in the typing area.", commands]
   match command {
     :join(lane) | :preview(lane) if not @visit.game.allows(lane) => [
-      "You're in lane {lane + 1}. You have to move.",
+      "You're in lane {lane_number(lane)}. You have to move.",
     ]
     :join(lane) => @join(lane)
     :preview(lane) => preview(@visit.game, @tie_rule, lane)
@@ -239,7 +239,7 @@ pub fn Session.respond(edit self, line: Str) -> List<Text> {
     }
     :board => board.render(@visit.game, @tie_rule)
     :spoiler => [
-      "From the start, these lanes win: {@winning_lanes.map(lane => "{lane + 1}").join(" ")}",
+      "From the start, these lanes win: {@winning_lanes.map(lane => "{lane_number(lane)}").join(" ")}",
     ]
     :help => [narration.rules(@tie_rule), "", commands]
     :quit => {
@@ -317,7 +317,7 @@ fn Session.last_win(self) -> LastWin {
 
 fn Session.describe_last_win(self, last: LastWin) -> Text {
   time = board.clock(@earlier[last.turn].game.minutes)
-  "The last win in sight was at {time}, by lane {last.lane + 1}."
+  "The last win in sight was at {time}, by lane {lane_number(last.lane)}."
 }
 
 // Shows the store as this move would leave it.
@@ -331,7 +331,7 @@ fn preview(game: Game, tie_rule: TieRule, lane: Lane) -> List<Text> {
     "which would end the game"
   }
 
-  var lines: List<Text> = ["You picture yourself in lane {lane + 1}, {sequel}.", ""]
+  var lines: List<Text> = ["You picture yourself in lane {lane_number(lane)}, {sequel}.", ""]
   lines += board.render(pictured, tie_rule).map(line => "? {line}".trim_end())
   lines + ["", "You haven't actually moved."]
 }
@@ -436,7 +436,12 @@ pub fn Session.farewell(self) -> List<Text> {
 
 // The command line that starts this deal with these lanes already joined.
 fn Session.options(self, lanes: [Lane]) -> Text {
-  moves = if lanes.is_empty() { "" } else { " --moves {lanes.map(lane => "{lane + 1}").join("")}" }
+  moves = if lanes.is_empty() {
+    ""
+  } else {
+    " --moves {lanes.map(lane => "{lane_number(lane)}").join("")}"
+  }
+
   tiebreak = if @tie_rule == :fewer_managers { " --tiebreak" } else { "" }
   "--level {@level.name} --seed {@seed}{moves}{tiebreak}"
 }
