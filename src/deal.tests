@@ -14,7 +14,7 @@ test "a deal isn't won by careless play without the tiebreak" {
 
 test "careless play can tie a deal, and so win it by the tiebreak" {
   var rng = random.new(4)
-  played = play_out(find(edit rng, :retired).game, careless_player(:retired), :retired)
+  played = rehearsal.play_out(find(edit rng, :retired).game, careless_player(:retired), :retired)
   expect played.lanes.map(lane => "{lane + 1}").join("") == "513234345252"
   expect played.end.winner(:no_tiebreak) is none and played.end.winner(:fewer_managers) == :you
 }

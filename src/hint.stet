@@ -1,17 +1,14 @@
-// Advises the player, by picturing the rest of the game after each lane that they may join.
+// Advises the player, by picturing the rest of the game after each lane that they may join. The
+// stand-in only looks so far ahead, and ignores managers caused, so a hint can miss a win.
 part promise
 
 import ./checkout { Lane, lane_count }
-import ./deal
 import ./game { Game, TieRule, closing_time }
 import ./planner { Level }
+import ./rehearsal { after_round, play_out, stand_in, stand_in_wins, stand_ins_end, turns_between }
 
 // A win's turns count this one.
 pub type Hint = win(lane: Lane, turns: Int) | draw(lane: Lane) | nothing
-
-// This plays your side. It only looks so far ahead, and ignores managers caused, so a hint can miss
-// a win.
-const stand_in = Level.retired.planner
 
 // What comes of joining this lane, if the stand-in then takes over from you.
 fn prospect(game: Game, level: Level, tie_rule: TieRule, lane: Lane) -> Hint {
@@ -22,8 +19,8 @@ fn prospect(game: Game, level: Level, tie_rule: TieRule, lane: Lane) -> Hint {
       turns_to_win(game, level, tie_rule, lane) is none and not draws(game, level, tie_rule, lane)
   }
 
-  next = deal.after_round(game, level, lane) else return :nothing
-  rest = deal.play_out(next, stand_in, level)
+  next = after_round(game, level, lane) else return :nothing
+  rest = play_out(next, stand_in, level)
   match rest.end.winner(tie_rule) {
     some(:you) => :win(lane, 1 + rest.lanes.size)
     some(:maureen) => :nothing

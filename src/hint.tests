@@ -1,4 +1,5 @@
 import random
+import ./deal
 import ./positions { game_of }
 
 test "a hint names the lowest lane that wins soonest" (level: Level, tie_rule: TieRule) {
@@ -33,7 +34,7 @@ fn follow_hints(take start: Game, level: Level, tie_rule: TieRule) -> (Game, Int
       :nothing => panic("the hints gave up")
     }
 
-    game = deal.after_round(game, level, lane) else panic("a hint names a lane that you can't join")
+    game = after_round(game, level, lane) else panic("a hint names a lane that you can't join")
     turns += 1
   }
 
@@ -46,7 +47,7 @@ fn wander(seed: u32, level: Level) -> Game {
   var game = deal.find(edit rng, level).game
   for _ in 0..5 + rng.below(4) {
     lane = if rng.below(4) == 0 { rng.below(5) } else { stand_in.choose(game) }
-    next = deal.after_round(game, level, lane) else continue
+    next = after_round(game, level, lane) else continue
     if next.outcome() is none { game = next }
   }
 

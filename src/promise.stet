@@ -3,12 +3,12 @@ part of hint
 
 // The game's end if you join this lane, and then choose as a retired Maureen would.
 spec fn end_by(game: Game, level: Level, lane: Lane) -> Game? {
-  deal.played_out(try deal.after_round(game, level, lane), Level.retired.planner, level)
+  stand_ins_end(try after_round(game, level, lane), level)
 }
 
 spec fn turns_to_win(game: Game, level: Level, tie_rule: TieRule, lane: Lane) -> Int? {
   end = try end_by(game, level, lane)
-  if end.winner(tie_rule) == :you { deal.turns_between(game, end) } else { none }
+  if end.winner(tie_rule) == :you { turns_between(game, end) } else { none }
 }
 
 spec fn draws(game: Game, level: Level, tie_rule: TieRule, lane: Lane) -> Bool {
@@ -73,7 +73,7 @@ spec fn hints_win(game: Game, level: Level, tie_rule: TieRule, turns: Int) -> Bo
   turns > 0 and every hint: Hint {
     if is_right(hint, game, level, tie_rule) {
       hint is :win(lane, _)
-        and deal.after_round(game, level, lane) is some(next)
+        and after_round(game, level, lane) is some(next)
         and hints_win(next, level, tie_rule, turns - 1)
     }
   }
@@ -87,7 +87,7 @@ spec fn hints_hold(game: Game, level: Level, tie_rule: TieRule) -> Bool {
   every hint: Hint {
     if is_right(hint, game, level, tie_rule) {
       lane_named(hint) is some(lane)
-        and deal.after_round(game, level, lane) is some(next)
+        and after_round(game, level, lane) is some(next)
         and hints_hold(next, level, tie_rule)
     }
   }
@@ -103,15 +103,15 @@ spec fn lane_named(hint: Hint) -> Lane? {
 // The stand-in's own choice is among the lanes that a hint pictures. So each hint is at least as
 // good as the rest of the game that the one before it pictured.
 proof fn stand_in_is_pictured(game: Game, level: Level) {
-  require game.outcome() is none and deal.played_out(game, Level.retired.planner, level) is not none
-  claim deal.choice(game, Level.retired.planner) is some(lane)
-    and end_by(game, level, lane) == deal.played_out(game, Level.retired.planner, level)
+  require game.outcome() is none and stand_ins_end(game, level) is not none
+  claim rehearsal.choice(game, Level.retired.planner) is some(lane)
+    and end_by(game, level, lane) == stand_ins_end(game, level)
 }
 
 proof fn hints_match_a_win(game: Game, level: Level, tie_rule: TieRule, turns: Int) {
-  require deal.played_out(game, Level.retired.planner, level) is some(end)
+  require stand_ins_end(game, level) is some(end)
     and end.winner(tie_rule) == :you
-    and deal.turns_between(game, end) <= turns
+    and turns_between(game, end) <= turns
   claim hints_win(game, level, tie_rule, turns)
   decreases closing_time - game.minutes
 
@@ -120,21 +120,20 @@ proof fn hints_match_a_win(game: Game, level: Level, tie_rule: TieRule, turns: I
   prove every hint: Hint {
     if is_right(hint, game, level, tie_rule) {
       hint is :win(lane, _)
-        and deal.after_round(game, level, lane) is some(next)
+        and after_round(game, level, lane) is some(next)
         and hints_win(next, level, tie_rule, turns - 1)
     }
   } by {
     if is_right(hint, game, level, tie_rule)
         and hint is :win(lane, _)
-        and deal.after_round(game, level, lane) is some(next) {
+        and after_round(game, level, lane) is some(next) {
       hints_match_a_win(next, level, tie_rule, turns - 1)
     }
   }
 }
 
 proof fn hints_match_a_draw(game: Game, level: Level, tie_rule: TieRule) {
-  require deal.played_out(game, Level.retired.planner, level) is some(end)
-    and end.winner(tie_rule) != :maureen
+  require stand_ins_end(game, level) is some(end) and end.winner(tie_rule) != :maureen
   claim hints_hold(game, level, tie_rule)
   decreases closing_time - game.minutes
 
@@ -142,13 +141,13 @@ proof fn hints_match_a_draw(game: Game, level: Level, tie_rule: TieRule) {
   prove every hint: Hint {
     if is_right(hint, game, level, tie_rule) {
       lane_named(hint) is some(lane)
-        and deal.after_round(game, level, lane) is some(next)
+        and after_round(game, level, lane) is some(next)
         and hints_hold(next, level, tie_rule)
     }
   } by {
     if is_right(hint, game, level, tie_rule)
         and lane_named(hint) is some(lane)
-        and deal.after_round(game, level, lane) is some(next) {
+        and after_round(game, level, lane) is some(next) {
       hints_match_a_draw(next, level, tie_rule)
     }
   }
@@ -157,24 +156,23 @@ proof fn hints_match_a_draw(game: Game, level: Level, tie_rule: TieRule) {
 pub proof fn a_hint_keeps_its_promise(hint: Hint, game: Game, level: Level, tie_rule: TieRule) {
   require is_right(hint, game, level, tie_rule)
   claim if hint is :win(lane, turns) {
-    deal.after_round(game, level, lane) is some(next)
-      and hints_win(next, level, tie_rule, turns - 1)
+    after_round(game, level, lane) is some(next) and hints_win(next, level, tie_rule, turns - 1)
   }
 
   claim if hint is :draw(lane) {
-    deal.after_round(game, level, lane) is some(next) and hints_hold(next, level, tie_rule)
+    after_round(game, level, lane) is some(next) and hints_hold(next, level, tie_rule)
   }
 
-  if hint is :win(lane, turns) and deal.after_round(game, level, lane) is some(next) {
+  if hint is :win(lane, turns) and after_round(game, level, lane) is some(next) {
     hints_match_a_win(next, level, tie_rule, turns - 1)
   }
 
-  if hint is :draw(lane) and deal.after_round(game, level, lane) is some(next) {
+  if hint is :draw(lane) and after_round(game, level, lane) is some(next) {
     hints_match_a_draw(next, level, tie_rule)
   }
 }
 
 pub proof fn stand_ins_win_is_in_sight(game: Game, level: Level, tie_rule: TieRule) {
-  require game.outcome() is none and deal.stand_in_wins(game, Level.retired.planner, level)
+  require game.outcome() is none and stand_in_wins(game, level)
   claim has_win_in_sight(game, level, tie_rule)
 }

@@ -8,6 +8,7 @@ import ./hint { LastWin }
 import ./narration
 import ./planner { Level }
 import ./receipt
+import ./rehearsal
 import ./stoppages
 import ./visit { Visit }
 
@@ -74,7 +75,7 @@ pub type Session {
   }
 
   // The hints' stand-in wins the deal, so there's always a win to go back to.
-  claim deal.stand_in_wins(first_of(@earlier, @visit).game, Level.retired.planner, @level)
+  claim rehearsal.stand_in_wins(first_of(@earlier, @visit).game, @level)
 
   // The deal stays the same, and so do the level and the rule for ties that you chose.
   claim every method {
@@ -108,7 +109,7 @@ pub fn Session.new(level: Level, seed: u32, tie_rule: TieRule = :no_tiebreak) ->
   claim if succeeds { result.tie_rule == tie_rule and result.lanes.is_empty() }
   claim if succeeds {
     deal.is_fresh(result.visit.game.checkout)
-      and deal.lanes_win(result.visit.game, level, result.winning_lanes)
+      and rehearsal.lanes_win(result.visit.game, level, result.winning_lanes)
   }
 
   var rng = random.new(seed)
@@ -353,7 +354,7 @@ spec fn is_round(before: Game, lane: Lane, level: Level, after: Game) -> Bool {
 // game.
 spec fn is_as_rehearsed(before: Game, lane: Lane, level: Level, after: Game) -> Bool {
   opaque
-  deal.after_round(before, level, lane) == after
+  rehearsal.after_round(before, level, lane) == after
 }
 
 spec fn starts_with_hint(lines: [Text], game: Game, level: Level, tie_rule: TieRule) -> Bool {
