@@ -51,18 +51,10 @@ pub spec fn has_win_in_sight(game: Game, level: Level, tie_rule: TieRule) -> Boo
 pub spec fn is_last_win(last: LastWin, games: [Game], level: Level, tie_rule: TieRule) -> Bool {
   0 <= last.turn < games.size
     and turns_to_win(games[last.turn], level, tie_rule, last.lane) is some(turns)
-    and is_best_win(games[last.turn], level, tie_rule, last.lane, turns)
+    and is_right(:win(last.lane, turns), games[last.turn], level, tie_rule)
     and every later in last.turn + 1..games.size {
       not has_win_in_sight(games[later], level, tie_rule)
     }
-}
-
-spec fn is_best_win(game: Game, level: Level, tie_rule: TieRule, lane: Lane, turns: Int) -> Bool {
-  every other: Lane {
-    if turns_to_win(game, level, tie_rule, other) is some(others) {
-      (turns, lane) <= (others, other)
-    }
-  }
 }
 
 // From here, every hint names a lane, and following them wins within this many turns.

@@ -196,7 +196,6 @@ pub fn Session.respond(edit self, line: Str) -> List<Text> {
     if is_typed_move(line, lane) and lane != before.lane_of(:you) {
       is_round(before, lane, @level, @visit.game)
         and ends_with_board(result, @visit.game, @tie_rule)
-        and is_as_rehearsed(before, lane, @level, @visit.game)
         and @lanes == old @lanes + [lane]
     }
   }
@@ -254,7 +253,6 @@ fn Session.join(edit self, lane: Lane) -> List<Text> {
   proved require @visit.game.allows(lane)
   claim is_round(old @visit.game, lane, @level, @visit.game)
     and ends_with_board(result, @visit.game, @tie_rule)
-  claim is_as_rehearsed(old @visit.game, lane, @level, @visit.game)
   claim @lanes == old @lanes + [lane]
 
   @lanes.push(lane)
@@ -338,23 +336,18 @@ fn preview(game: Game, tie_rule: TieRule, lane: Lane) -> List<Text> {
 }
 
 // Your move, and then the one that Maureen chooses unless yours ended the game, and nothing else.
+// It goes just as it does in a rehearsal, so the spoiler and the hints hold in the real game.
 spec fn is_round(before: Game, lane: Lane, level: Level, after: Game) -> Bool {
   opaque
   if before.mover() != :you or not before.allows(lane) { return false }
   between = before.after(lane)
-  is_move(before, lane, between)
+  rehearsal.after_round(before, level, lane) == after
+    and is_move(before, lane, between)
     and if between.outcome() is none {
       is_move(between, level.planner.choose(between), after)
     } else {
       after == between
     }
-}
-
-// The round goes just as it does in a rehearsal, so the spoiler and the hints hold in the real
-// game.
-spec fn is_as_rehearsed(before: Game, lane: Lane, level: Level, after: Game) -> Bool {
-  opaque
-  rehearsal.after_round(before, level, lane) == after
 }
 
 spec fn starts_with_hint(lines: [Text], game: Game, level: Level, tie_rule: TieRule) -> Bool {
@@ -381,12 +374,7 @@ spec fn ends_with_board(lines: [Text], game: Game, tie_rule: TieRule) -> Bool {
 // Plays your move, and then Maureen's unless yours ends the game. Returns their announcements.
 fn play_round(edit visit: Visit, lane: Lane, level: Level) -> List<Text> {
   proved require visit.game.allows(lane) and visit.game.mover() == :you
-  spec started = old visit.game.minutes
-  claim visit.game.lane_of(:you) == lane
-  claim visit.game.minutes == started + 2
-    or (visit.game.minutes == started + 1 and visit.game.outcome() is not none)
   claim is_round(old visit.game, lane, level, visit.game)
-  claim is_as_rehearsed(old visit.game, lane, level, visit.game)
 
   var lines = narration.describe_turn(visit.play(lane))
 
