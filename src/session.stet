@@ -2,8 +2,9 @@
 import random
 import ./board
 import ./checkout { Lane, lane_count, lane_number }
+import ./command { UndoCount, is_typed_move, parse_command }
 import ./deal
-import ./game { Game, TieRule, closing_time, is_move }
+import ./game { Game, TieRule, is_move }
 import ./hint { LastWin }
 import ./narration
 import ./planner { Level }
@@ -16,41 +17,6 @@ const commands = """
   Type a lane's number to join it, or "try 3" to see what lane 3 would do.
   You can also type undo, hint, board, spoiler, help or quit.
   """
-
-// How many of your moves to take back. A whole game has no more than this.
-type UndoCount = Int where 1 <= it <= closing_time / 2
-
-type Command = join(Lane) | preview(Lane) | undo(UndoCount) | hint | board | spoiler | help | quit
-
-fn parse_lane(word: Str) -> Lane? {
-  claim every lane: Lane { (result == lane) == (word.to_int() == lane + 1) }
-
-  number = try word.to_int()
-  if 1 <= number <= lane_count { number - 1 } else { none }
-}
-
-// A line is a move if it has just one word, and that's the number of a lane.
-spec fn is_typed_move(line: Str, lane: Lane) -> Bool {
-  words = line.lower_ascii().word_list()
-  words.size == 1 and parsed_int(words[0]) == lane + 1
-}
-
-fn parse_command(line: Str) -> Command? {
-  claim every lane: Lane { (result == :join(lane)) == is_typed_move(line, lane) }
-
-  match line.lower_ascii().words().list() {
-    ["hint"] => :hint
-    ["board" | "b"] => :board
-    ["spoiler"] => :spoiler
-    ["help" | "h" | "?"] => :help
-    ["quit" | "q"] => :quit
-    ["try" | "t", word] => :preview(try parse_lane(word))
-    ["undo" | "u"] => :undo(1)
-    ["undo" | "u", word] => :undo(try UndoCount.of(try word.to_int()))
-    [word] => :join(try parse_lane(word))
-    else => none
-  }
-}
 
 pub type Session {
   visit: Visit,
