@@ -1,9 +1,9 @@
 // Puts what happens into words.
 import ./board { clock, manager_counts }
 import ./checkout { Transfer, lane_number }
-import ./game { Ending, Game, Outcome, TieRule }
+import ./game { Ending, Game, TieRule }
 import ./hint { Hint }
-import ./relatives { Relative }
+import ./relatives { Relative, Side }
 import ./visit { Turn }
 
 const usual_rules = """
@@ -60,34 +60,6 @@ pub fn describe_turn(turn: Turn) -> List<Text> {
   lines
 }
 
-table describe_tie(ending: Ending) -> Str {
-  :out     => "Both households reach the door together, and wedge."
-  :closing => "The store closes, with as many items left on each side."
-}
-
-pub fn describe_outcome(outcome: Outcome) -> Text {
-  match (outcome.ending, outcome.leader) {
-    (:out, some(:you)) => "Your household is out. You win. They leave without you."
-    (:out, some(:maureen)) => "Her household is out. Maureen wins. She says it was nice to see you."
-    (:out, none) => "{describe_tie(:out)} It's a draw."
-    (:closing, some(:you)) => "The store closes. Your household has fewer items left. You win."
-    (:closing, some(:maureen)) =>
-      "The store closes. Her household has fewer items left. Maureen wins."
-    (:closing, none) => "{describe_tie(:closing)} It's a draw."
-  }
-}
-
-// The verdict on a tie under the house rule, in two lines.
-pub fn describe_tiebreak(game: Game, ending: Ending) -> Text {
-  ruling = match game.winner(:fewer_managers) {
-    some(:you) => "You win."
-    some(:maureen) => "Maureen wins."
-    none => "It's a draw."
-  }
-
-  "{describe_tie(ending)}\n{manager_counts(game)} {ruling}"
-}
-
 pub fn describe_hint(hint: Hint) -> Text {
   match hint {
     :win(lane, turns) =>
@@ -95,4 +67,42 @@ pub fn describe_hint(hint: Hint) -> Text {
     :draw(lane) => "Join lane {lane_number(lane)}. You can get a draw."
     :nothing => "No win or draw is in sight."
   }
+}
+
+table describe_win(ending: Ending, winner: Side) -> Str {
+  :out     | :you     => "Your household is out. You win. They leave without you."
+  :out     | :maureen => "Her household is out. Maureen wins. She says it was nice to see you."
+  :closing | :you     => "The store closes. Your household has fewer items left. You win."
+  :closing | :maureen => "The store closes. Her household has fewer items left. Maureen wins."
+}
+
+table describe_tie(ending: Ending) -> Str {
+  :out     => "Both households reach the door together, and wedge."
+  :closing => "The store closes, with as many items left on each side."
+}
+
+table ruling(winner: Side?) -> Str {
+  some(:you)     => "You win."
+  some(:maureen) => "Maureen wins."
+  none           => "It's a draw."
+}
+
+// How the game ended, or that you left before it did.
+pub fn verdict(game: Game, tie_rule: TieRule) -> Text {
+  // The managers come into it just when they settle a tie.
+  claim if game.outcome() is some(outcome) {
+    tie = describe_tie(outcome.ending)
+    match (outcome.leader, tie_rule) {
+      (some(leader), _) => result == describe_win(outcome.ending, leader)
+      (none, :no_tiebreak) => result == "{tie} It's a draw."
+      (none, :fewer_managers) =>
+        result == "{tie}\n{manager_counts(game)} {ruling(game.winner(:fewer_managers))}"
+    }
+  }
+
+  outcome = game.outcome() else return "You put down the lemon and go. Your lane moves."
+  if outcome.leader is some(leader) { return describe_win(outcome.ending, leader) }
+
+  counts = if tie_rule == :fewer_managers { "\n{manager_counts(game)}" } else { "" }
+  "{describe_tie(outcome.ending)}{counts} {ruling(game.winner(tie_rule))}"
 }

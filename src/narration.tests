@@ -1,4 +1,5 @@
-import ./positions { game_of }
+import ./game { Outcome, closing_time }
+import ./positions { game_of, stalled_game }
 import ./stoppages { Stoppage }
 import ./visit { Visit }
 
@@ -19,8 +20,24 @@ test "a turn says who moved, why the lane stopped, who was sent where, and who g
     == "A manager comes, finds nothing to halve, and leaves."
 }
 
-test "the verdict names the winner" (outcome: Outcome) {
-  words = describe_outcome(outcome)
+fn game_with(outcome: Outcome) -> Game {
+  (yours, hers) = match outcome.leader {
+    some(:you) => (1, 2)
+    some(:maureen) => (2, 1)
+    none => (1, 1)
+  }
+
+  match outcome.ending {
+    :out => game_of("| mom {yours} | twin {hers} | |", [3])
+    :closing => stalled_game("uncle 5, mother 5, husband 4, mom {yours}, twin {hers}", closing_time)
+  }
+}
+
+test "the verdict names the winner" (outcome: Outcome, tie_rule: TieRule) {
+  game = game_with(outcome)
+  expect game.outcome() == outcome
+
+  words = verdict(game, tie_rule)
   expect words.contains("You win") == (outcome.leader == :you)
   expect words.contains("Maureen wins") == (outcome.leader == :maureen)
   expect words.contains("draw") == (outcome.leader is none)

@@ -355,23 +355,9 @@ fn play_round(edit visit: Visit, lane: Lane, level: Level) -> List<Text> {
 }
 
 pub fn Session.farewell(self) -> List<Text> {
-  claim if @visit.game.outcome() is some(outcome) {
-    result.first()
-      == if outcome.leader is none and @tie_rule == :fewer_managers {
-        narration.describe_tiebreak(@visit.game, outcome.ending)
-      } else {
-        narration.describe_outcome(outcome)
-      }
-  }
+  claim result.first() == narration.verdict(@visit.game, @tie_rule)
 
-  verdict: Text = match @visit.game.outcome() {
-    some(outcome) if outcome.leader is none and @tie_rule == :fewer_managers =>
-      narration.describe_tiebreak(@visit.game, outcome.ending)
-    some(outcome) => narration.describe_outcome(outcome)
-    none => "You put down the lemon and go. Your lane moves."
-  }
-
-  var lines: List<Text> = [verdict, ""]
+  var lines: List<Text> = [narration.verdict(@visit.game, @tie_rule), ""]
   lines += receipt.print(@visit, @moves_returned, @hints_asked)
   if @visit.game.winner(@tie_rule) == :you { return lines }
 
