@@ -3,7 +3,7 @@
 part promise
 
 import ./checkout { Lane, lane_count }
-import ./game { Game, TieRule, closing_time }
+import ./game { Game, Minutes, TieRule, closing_time }
 import ./planner { Level }
 import ./rehearsal { after_round, play_out, stand_in, stand_in_wins, stand_ins_end, turns_between }
 
@@ -52,8 +52,8 @@ pub fn find(game: Game, level: Level, tie_rule: TieRule) -> Hint {
   best
 }
 
-// `turn` is a position in the list that was searched.
-pub data LastWin { turn: Int, lane: Lane }
+// `turn` is a position in the list that was searched, and `minutes` is that game's time.
+pub data LastWin { turn: Int, minutes: Minutes, lane: Lane }
 
 // Returns the last of these games in which a hint promises a win, and the lane that it names.
 pub fn last_win(games: [Game], level: Level, tie_rule: TieRule) -> LastWin? {
@@ -61,7 +61,9 @@ pub fn last_win(games: [Game], level: Level, tie_rule: TieRule) -> LastWin? {
   claim if result is some(last) { is_last_win(last, games, level, tie_rule) }
 
   for turn, game in reverse games {
-    if find(game, level, tie_rule) is :win(lane, _) { return LastWin { turn, lane } }
+    if find(game, level, tie_rule) is :win(lane, _) {
+      return LastWin { turn, minutes: game.minutes, lane }
+    }
   }
 
   none

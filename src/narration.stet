@@ -1,10 +1,14 @@
-// Puts what happens into words.
+// All of the game's wording, apart from the board, the receipt and the reasons for stoppages.
 import ./board { clock, manager_counts }
-import ./checkout { Transfer, lane_number }
-import ./game { Ending, Game, TieRule }
-import ./hint { Hint }
+import ./checkout { Lane, Transfer, lane_count, lane_number }
+import ./game { Ending, Game, Minutes, TieRule }
+import ./hint { Hint, LastWin }
+import ./planner { Level }
 import ./relatives { Relative, Side }
 import ./visit { Turn }
+
+// What it takes to start the same game again.
+pub data Setup { level: Level, seed: u32, tie_rule: TieRule }
 
 const usual_rules = """
   Any line you join stops moving. Maureen has the same condition.
@@ -18,21 +22,74 @@ const usual_rules = """
   - The store closes at 9:00. Then the household with fewer items left wins.
   """
 
-pub fn rules(tie_rule: TieRule) -> Text {
+fn rules(tie_rule: TieRule) -> Text {
   match tie_rule {
     :no_tiebreak => usual_rules
     :fewer_managers => "{usual_rules}\n- A tie goes to whichever of you has caused fewer managers."
   }
 }
 
+const commands = """
+  Type a lane's number to join it, or "try 3" to see what lane 3 would do.
+  You can also type undo, hint, board, spoiler, help or quit.
+  """
+
+pub fn help(tie_rule: TieRule) -> List<Text> { [rules(tie_rule), "", commands] }
+
 // The two lanes that you and Maureen start in.
-pub const first_announcement = "\"Lanes 1 and 5 are paused for the usual reasons.\""
+const first_announcement = "\"Lanes 1 and 5 are paused for the usual reasons.\""
+
+pub fn welcome(setup: Setup, has_moved: Bool) -> List<Text> {
+  level = setup.level
+  maureen = "Maureen is {level.name}, and thinks {level.planner.moves_ahead} moves ahead."
+  title: List<Text> = ["WHICHEVER LINE YOU JOIN", ""]
+  title + help(setup.tie_rule) + [
+    "This is deal {setup.seed}. {maureen}",
+    "",
+    if has_moved { "You've been here since 8:30." } else { first_announcement },
+  ]
+}
 
 // Joins words as in "a, b and c".
-pub fn list_of(words: [Text], conjunction: Str) -> Text {
+fn list_of(words: [Text], conjunction: Str) -> Text {
   last = words.last() else return ""
   if words.size == 1 { return last }
   "{words[..words.size - 1].join(", ")} {conjunction} {last}"
+}
+
+fn lane_numbers(lanes: [Lane]) -> List<Text> { lanes.map(lane => "{lane_number(lane)}") }
+
+pub fn prompt(game: Game) -> Text {
+  lanes: List<Lane> = List.filled_by(lane_count, lane => lane)
+  "Which lane: {list_of(lane_numbers(lanes.filter(lane => game.allows(lane))), "or")}?"
+}
+
+pub fn not_a_command() -> List<Text> { ["Unexpected item in the typing area.", commands] }
+
+pub fn already_in(lane: Lane) -> Text { "You're in lane {lane_number(lane)}. You have to move." }
+
+pub const too_few_moves = "You can't take back more moves than you've made."
+
+pub fn describe_undo(now: Minutes) -> Text { "That never happened. It's {clock(now)} again." }
+
+pub fn spoiler(winning_lanes: [Lane]) -> Text {
+  "From the start, these lanes win: {lane_numbers(winning_lanes).join(" ")}"
+}
+
+// Shows the store as this move would leave it.
+pub fn preview(game: Game, tie_rule: TieRule, lane: Lane) -> List<Text> {
+  proved require game.allows(lane)
+
+  pictured = game.after(lane)
+  sequel = if pictured.outcome() is none {
+    "before Maureen's move"
+  } else {
+    "which would end the game"
+  }
+
+  var lines: List<Text> = ["You picture yourself in lane {lane_number(lane)}, {sequel}.", ""]
+  lines += board.render(pictured, tie_rule).map(line => "? {line}".trim_end())
+  lines + ["", "You haven't actually moved."]
 }
 
 fn names(relatives: [Relative]) -> Text {
@@ -67,6 +124,19 @@ pub fn describe_hint(hint: Hint) -> Text {
     :draw(lane) => "Join lane {lane_number(lane)}. You can get a draw."
     :nothing => "No win or draw is in sight."
   }
+}
+
+// The rest of a hint that sees no win.
+pub fn go_back_or_play_on(last: LastWin, moves_made: Int) -> List<Text> {
+  [
+    describe_last_win(last),
+    "To go back, type \"undo {moves_made - last.turn}\".",
+    "Or play on, since a hint can miss a win.",
+  ]
+}
+
+fn describe_last_win(last: LastWin) -> Text {
+  "The last win in sight was at {clock(last.minutes)}, by lane {lane_number(last.lane)}."
 }
 
 table describe_win(ending: Ending, winner: Side) -> Str {
@@ -105,4 +175,28 @@ pub fn verdict(game: Game, tie_rule: TieRule) -> Text {
 
   counts = if tie_rule == :fewer_managers { "\n{manager_counts(game)}" } else { "" }
   "{describe_tie(outcome.ending)}{counts} {ruling(game.winner(tie_rule))}"
+}
+
+pub fn how_to_try_again(setup: Setup) -> Text {
+  "This deal can be won. To try again, use {options(setup, [])}"
+}
+
+pub fn how_to_go_back(setup: Setup, lanes: [Lane], last: LastWin) -> List<Text> {
+  var lines: List<Text> = [describe_last_win(last)]
+  if last.turn > 0 {
+    lines.push("To go back, use {options(setup, lanes[..last.turn])}")
+  }
+
+  lines
+}
+
+pub fn how_to_carry_on(setup: Setup, lanes: [Lane]) -> Text {
+  "To carry on, use {options(setup, lanes)}"
+}
+
+// The command line that starts this deal with these lanes already joined.
+fn options(setup: Setup, lanes: [Lane]) -> Text {
+  moves = if lanes.is_empty() { "" } else { " --moves {lane_numbers(lanes).join("")}" }
+  tiebreak = if setup.tie_rule == :fewer_managers { " --tiebreak" } else { "" }
+  "--level {setup.level.name} --seed {setup.seed}{moves}{tiebreak}"
 }

@@ -50,6 +50,7 @@ pub spec fn has_win_in_sight(game: Game, level: Level, tie_rule: TieRule) -> Boo
 
 pub spec fn is_last_win(last: LastWin, games: [Game], level: Level, tie_rule: TieRule) -> Bool {
   0 <= last.turn < games.size
+    and last.minutes == games[last.turn].minutes
     and turns_to_win(games[last.turn], level, tie_rule, last.lane) is some(turns)
     and is_right(:win(last.lane, turns), games[last.turn], level, tie_rule)
     and every later in last.turn + 1..games.size {

@@ -6,17 +6,12 @@ import ./command { UndoCount, is_typed_move, parse_command }
 import ./deal
 import ./game { Game, TieRule, is_move }
 import ./hint { LastWin }
-import ./narration
+import ./narration { Setup }
 import ./planner { Level }
 import ./receipt
 import ./rehearsal
 import ./stoppages
 import ./visit { Visit }
-
-const commands = """
-  Type a lane's number to join it, or "try 3" to see what lane 3 would do.
-  You can also type undo, hint, board, spoiler, help or quit.
-  """
 
 pub type Session {
   visit: Visit,
@@ -131,25 +126,10 @@ pub fn Session.is_over(self) -> Bool { @has_quit or @visit.game.outcome() is not
 pub fn Session.opening(self) -> List<Text> {
   claim ends_with_board(result, @visit.game, @tie_rule)
 
-  maureen = "Maureen is {@level.name}, and thinks {@level.planner.moves_ahead} moves ahead."
-  lines: List<Text> = [
-    "WHICHEVER LINE YOU JOIN",
-    "",
-    narration.rules(@tie_rule),
-    "",
-    commands,
-    "This is deal {@seed}. {maureen}",
-    "",
-    if @lanes.is_empty() { narration.first_announcement } else { "You've been here since 8:30." },
-    "",
-  ]
-  lines + board.render(@visit.game, @tie_rule)
+  @with_board(narration.welcome(@setup(), has_moved: not @lanes.is_empty()))
 }
 
-pub fn Session.prompt(self) -> Text {
-  lanes = List.filled_by(lane_count, lane => lane).filter(lane => @visit.game.allows(lane))
-  "Which lane: {narration.list_of(lanes.map(lane => "{lane_number(lane)}"), "or")}?"
-}
+pub fn Session.prompt(self) -> Text { narration.prompt(@visit.game) }
 
 pub fn Session.respond(edit self, line: Str) -> List<Text> {
   proved require not @is_over()
@@ -191,23 +171,19 @@ pub fn Session.respond(edit self, line: Str) -> List<Text> {
   claim if parse_command(line) == :hint { wins_or_warns(result, before, @level, @tie_rule) }
   claim @has_quit == (parse_command(line) == :quit)
 
-  command = parse_command(line) else return ["Unexpected item in the typing area.", commands]
+  command = parse_command(line) else return narration.not_a_command()
   match command {
-    :join(lane) | :preview(lane) if not @visit.game.allows(lane) => [
-      "You're in lane {lane_number(lane)}. You have to move.",
-    ]
+    :join(lane) | :preview(lane) if not @visit.game.allows(lane) => [narration.already_in(lane)]
     :join(lane) => @join(lane)
-    :preview(lane) => preview(@visit.game, @tie_rule, lane)
+    :preview(lane) => narration.preview(@visit.game, @tie_rule, lane)
     :undo(count) => @undo(count)
     :hint => {
       @hints_asked += 1
       @advice()
     }
     :board => board.render(@visit.game, @tie_rule)
-    :spoiler => [
-      "From the start, these lanes win: {@winning_lanes.map(lane => "{lane_number(lane)}").join(" ")}",
-    ]
-    :help => [narration.rules(@tie_rule), "", commands]
+    :spoiler => [narration.spoiler(@winning_lanes)]
+    :help => narration.help(@tie_rule)
     :quit => {
       @has_quit = true
       []
@@ -223,9 +199,8 @@ fn Session.join(edit self, lane: Lane) -> List<Text> {
 
   @lanes.push(lane)
   @earlier.push(@visit)
-  var lines = play_round(edit @visit, lane, @level)
-  lines.push("")
-  lines + board.render(@visit.game, @tie_rule)
+  announcements = play_round(edit @visit, lane, @level)
+  @with_board(announcements)
 }
 
 fn Session.undo(edit self, count: UndoCount) -> List<Text> {
@@ -244,8 +219,7 @@ fn Session.undo(edit self, count: UndoCount) -> List<Text> {
   @lanes.truncate(standing)
   @earlier.truncate(standing)
   @moves_returned += count
-  lines: List<Text> = ["That never happened. It's {board.clock(@visit.game.minutes)} again.", ""]
-  lines + board.render(@visit.game, @tie_rule)
+  @with_board([narration.describe_undo(@visit.game.minutes)])
 }
 
 fn Session.advice(self) -> List<Text> {
@@ -256,12 +230,7 @@ fn Session.advice(self) -> List<Text> {
   found = hint.find(@visit.game, @level, @tie_rule)
   var lines: List<Text> = [narration.describe_hint(found)]
   if found is not :win(_, _) {
-    last = @last_win()
-    lines += [
-      @describe_last_win(last),
-      "To go back, type \"undo {@lanes.size - last.turn}\".",
-      "Or play on, since a hint can miss a win.",
-    ]
+    lines += narration.go_back_or_play_on(@last_win(), @lanes.size)
   }
 
   lines
@@ -278,27 +247,6 @@ fn Session.last_win(self) -> LastWin {
   // So the panic can't happen.
   prove games.size > 0 and hint.has_win_in_sight(games[0], @level, @tie_rule)
   hint.last_win(games, @level, @tie_rule) else panic("a deal starts with a win in sight")
-}
-
-fn Session.describe_last_win(self, last: LastWin) -> Text {
-  time = board.clock(@earlier[last.turn].game.minutes)
-  "The last win in sight was at {time}, by lane {lane_number(last.lane)}."
-}
-
-// Shows the store as this move would leave it.
-fn preview(game: Game, tie_rule: TieRule, lane: Lane) -> List<Text> {
-  proved require game.allows(lane)
-
-  pictured = game.after(lane)
-  sequel = if pictured.outcome() is none {
-    "before Maureen's move"
-  } else {
-    "which would end the game"
-  }
-
-  var lines: List<Text> = ["You picture yourself in lane {lane_number(lane)}, {sequel}.", ""]
-  lines += board.render(pictured, tie_rule).map(line => "? {line}".trim_end())
-  lines + ["", "You haven't actually moved."]
 }
 
 // Your move, and then the one that Maureen chooses unless yours ended the game, and nothing else.
@@ -361,28 +309,21 @@ pub fn Session.farewell(self) -> List<Text> {
   lines += receipt.print(@visit, @moves_returned, @hints_asked)
   if @visit.game.winner(@tie_rule) == :you { return lines }
 
-  lines += ["", "This deal can be won. To try again, use {@options([])}"]
+  lines += ["", narration.how_to_try_again(@setup())]
   if @visit.game.outcome() is not none {
-    last = @last_win()
-    lines.push(@describe_last_win(last))
-    if last.turn > 0 {
-      lines.push("To go back, use {@options(@lanes[..last.turn])}")
-    }
+    lines += narration.how_to_go_back(@setup(), @lanes, @last_win())
   } else if not @lanes.is_empty() {
-    lines.push("To carry on, use {@options(@lanes)}")
+    lines.push(narration.how_to_carry_on(@setup(), @lanes))
   }
 
   lines
 }
 
-// The command line that starts this deal with these lanes already joined.
-fn Session.options(self, lanes: [Lane]) -> Text {
-  moves = if lanes.is_empty() {
-    ""
-  } else {
-    " --moves {lanes.map(lane => "{lane_number(lane)}").join("")}"
-  }
+fn Session.setup(self) -> Setup { Setup { level: @level, seed: @seed, tie_rule: @tie_rule } }
 
-  tiebreak = if @tie_rule == :fewer_managers { " --tiebreak" } else { "" }
-  "--level {@level.name} --seed {@seed}{moves}{tiebreak}"
+fn Session.with_board(self, take lines: List<Text>) -> List<Text> {
+  claim ends_with_board(result, @visit.game, @tie_rule)
+
+  lines.push("")
+  lines + board.render(@visit.game, @tie_rule)
 }
