@@ -3,8 +3,9 @@ import cli
 import io
 import ./deal
 import ./game { TieRule }
+import ./history { BadMove }
 import ./planner { Level }
-import ./session { BadMove, Session }
+import ./session { Session }
 
 // Get your household through the checkouts before Maureen does. Any lane you stand in stops.
 data Options {

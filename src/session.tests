@@ -13,7 +13,7 @@ test "a move gets Maureen's reply, and the prompt leaves out your lane" {
 
 test "staying put, a mistake or a question doesn't cost a turn" {
   var session = Session(:attentive, 1)
-  before = session.visit.game
+  before = copy session.game()
   line = each(
     "1",
     "0",
@@ -33,14 +33,14 @@ test "staying put, a mistake or a question doesn't cost a turn" {
     "hint",
   )
   expect not session.respond(line).is_empty()
-  expect session.visit.game == before and not session.is_over()
+  expect session.game() == before and not session.is_over()
 }
 
 test "any line plays a whole round or nothing" (line: Text) {
   var session = Session(:distracted, 1)
-  before = session.visit
+  before = session.history.visit
   _ = session.respond(line)
-  expect session.visit.game.minutes == 2 or session.visit == before
+  expect session.game().minutes == 2 or session.history.visit == before
 }
 
 test "every move is announced, and no announcement is heard twice" (seed: u32) {
@@ -51,7 +51,7 @@ test "every move is announced, and no announcement is heard twice" (seed: u32) {
     lane = 5 - lane
   }
 
-  expect Set.of(reasons).size == session.visit.game.minutes
+  expect Set.of(reasons).size == session.game().minutes
 }
 
 test "the spoiler wins the game" {
@@ -62,7 +62,7 @@ test "the spoiler wins the game" {
     _ = session.respond(lane)
   }
 
-  expect session.visit.game.outcome()?.leader == :you
+  expect session.game().outcome()?.leader == :you
   expect not session.farewell().any(line => line.contains("try again"))
 }
 
@@ -72,15 +72,15 @@ test "try shows what a move would do, manager and all" {
   expect lines[2].starts_with("? 8:31 pm")
   expect lines[4]
     == "? [1]===========  [2]===========  [3]===========  [4]===========  [5] STOPPED =="
-  sent_first = session.visit.game.checkout.queues[4][3].relative
+  sent_first = session.game().checkout.queues[4][3].relative
   expect lines.any(line => line.starts_with("? {sent_first.title}"))
 }
 
 test "try shows the board that the move then makes, all through a game" (seed: u32) {
   var rng = random.new(seed), session = Session(:distracted, seed, each(TieRule.all))
   while not session.is_over() {
-    lane = random_lane_besides(edit rng, session.visit.game.lane_of(:you))
-    var played = copy session.visit.game
+    lane = random_lane_besides(edit rng, session.game().lane_of(:you))
+    var played = copy session.game()
     if not played.allows(lane) { panic("a legal move was refused") }
     _ = played.play(lane)
     pictured = session.respond("try {lane + 1}").filter_map(line => line.strip_prefix("?"))
@@ -102,7 +102,7 @@ test "try doesn't promise Maureen a move after the one that wins" {
 test "what try says comes next is what does, for every lane all through a game" (seed: u32) {
   var rng = random.new(seed), session = Session(:distracted, seed)
   while not session.is_over() {
-    lanes = [1, 2, 3, 4, 5].filter(lane => lane != session.visit.game.lane_of(:you) + 1)
+    lanes = [1, 2, 3, 4, 5].filter(lane => lane != session.game().lane_of(:you) + 1)
     for lane in lanes {
       var played = copy session
       words = played.respond("try {lane}")[0]
@@ -233,7 +233,7 @@ test "a win by the tiebreak can be the last win in sight" {
 fn join_in_both(edit session: Session, edit model: Model, lane: Lane) -> List<Text> {
   answer = session.respond("{lane + 1}")
   model.join(lane)
-  if not model.is_over() { model.join(session.visit.game.lane_of(:maureen)) }
+  if not model.is_over() { model.join(session.game().lane_of(:maureen)) }
   answer
 }
 
@@ -244,8 +244,8 @@ fn plain_hint(session: Session, model: Model) -> Text {
   for lane in [0, 1, 2, 3, 4].filter(it => it != model.mover_at) {
     var pictured = copy session, end = copy model, turns = 1
     _ = join_in_both(edit pictured, edit end, lane)
-    while pictured.visit.game.outcome() is none {
-      next = Level.retired.planner.choose(pictured.visit.game)
+    while pictured.game().outcome() is none {
+      next = Level.retired.planner.choose(pictured.game())
       _ = join_in_both(edit pictured, edit end, next)
       turns += 1
     }
@@ -266,7 +266,7 @@ test "all through a game, hints and the last win in sight agree with a plain ver
   set_time_limit(120s)
   tie_rule = each(TieRule.all)
   var rng = random.new(seed), session = Session(:distracted, seed, tie_rule)
-  var model = model_of(session.visit.game, tie_rule)
+  var model = model_of(session.game(), tie_rule)
   var moves = "", last_win = "", moves_to_last_win = ""
   while not session.is_over() {
     expected = plain_hint(session, model)
@@ -323,7 +323,7 @@ test "every board shows all that decides who wins, however you got to it" (seed:
   tie_rule = each(TieRule.all)
   dealt = Session(:distracted, seed, tie_rule)
   var rng = random.new(seed), session = copy dealt, moves = ""
-  var model = model_of(dealt.visit.game, tie_rule)
+  var model = model_of(dealt.game(), tie_rule)
   while not session.is_over() {
     lane = random_lane_besides(edit rng, model.mover_at)
     check_boards_and_join(edit session, edit model, lane)
@@ -334,7 +334,7 @@ test "every board shows all that decides who wins, however you got to it" (seed:
     expect first_board(resumed.opening()) == model
   }
 
-  expect model.winner() == session.visit.game.winner(tie_rule)
+  expect model.winner() == session.game().winner(tie_rule)
 }
 
 // Random games seldom tie.
@@ -349,5 +349,5 @@ test "the last board of a tie is enough to tell who has won" {
   session = typed(level, seed, lanes, tie_rule)
   seen = first_board(session.opening())
   expect seen.is_over() and seen.items(:you) == seen.items(:maureen)
-  expect seen.winner() == session.visit.game.winner(tie_rule)
+  expect seen.winner() == session.game().winner(tie_rule)
 }
