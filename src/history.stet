@@ -2,8 +2,7 @@
 part replay
 
 import ./checkout { Lane }
-import ./game { Game, TieRule, is_move }
-import ./hint { LastWin }
+import ./game { Game, is_move }
 import ./planner { Level }
 import ./rehearsal
 import ./visit { Turn, Visit }
@@ -103,16 +102,5 @@ pub fn History.carry_on(edit self, moves: Str) {
   }
 }
 
-// The latest earlier turn at which a hint would have promised a win.
-pub fn History.last_win(self, tie_rule: TieRule) -> LastWin {
-  proved require @visit.game.winner(tie_rule) != :you
-  proved require not hint.has_win_in_sight(@visit.game, @level, tie_rule)
-  claim hint.is_last_win(result, @earlier.map(it => it.game), @level, tie_rule)
-
-  games = @earlier.map(it => it.game)
-  proof hint.stand_ins_win_is_in_sight(first_of(@earlier, @visit).game, @level, tie_rule)
-
-  // So the panic can't happen.
-  prove games.size > 0 and hint.has_win_in_sight(games[0], @level, tie_rule)
-  hint.last_win(games, @level, tie_rule) else panic("a deal starts with a win in sight")
-}
+// The game as it was before each of the moves that stand.
+pub fn History.earlier_games(self) -> List<Game> { @earlier.map(it => it.game) }

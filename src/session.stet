@@ -8,7 +8,7 @@ import ./checkout { Lane }
 import ./command { UndoCount, is_typed_move, parse_command }
 import ./deal
 import ./game { Game, TieRule }
-import ./hint
+import ./hint { LastWin }
 import ./history { BadMove, History, are_first_moves, is_next_move_bad, is_round }
 import ./narration { Setup }
 import ./planner { Level }
@@ -169,10 +169,24 @@ fn Session.advice(self) -> List<Text> {
   found = hint.find(@game(), @history.level, @tie_rule)
   var lines: List<Text> = [narration.describe_hint(found)]
   if found is not :win(_, _) {
-    lines += narration.go_back_or_play_on(@history.last_win(@tie_rule), @history.lanes.size)
+    lines += narration.go_back_or_play_on(@last_win(), @history.lanes.size)
   }
 
   lines
+}
+
+// The latest earlier turn at which a hint would have promised a win.
+fn Session.last_win(self) -> LastWin {
+  proved require @game().winner(@tie_rule) != :you
+  proved require not hint.has_win_in_sight(@game(), @history.level, @tie_rule)
+  claim hint.is_last_win(result, @history.earlier_games(), @history.level, @tie_rule)
+
+  games = @history.earlier_games()
+  proof hint.stand_ins_win_is_in_sight(@history.start().game, @history.level, @tie_rule)
+
+  // So the panic can't happen.
+  prove games.size > 0 and hint.has_win_in_sight(games[0], @history.level, @tie_rule)
+  hint.last_win(games, @history.level, @tie_rule) else panic("a deal starts with a win in sight")
 }
 
 pub fn Session.farewell(self) -> List<Text> {
@@ -184,7 +198,7 @@ pub fn Session.farewell(self) -> List<Text> {
 
   lines += ["", narration.how_to_try_again(@setup())]
   if @game().outcome() is not none {
-    lines += narration.how_to_go_back(@setup(), @history.lanes, @history.last_win(@tie_rule))
+    lines += narration.how_to_go_back(@setup(), @history.lanes, @last_win())
   } else if not @history.lanes.is_empty() {
     lines.push(narration.how_to_carry_on(@setup(), @history.lanes))
   }
