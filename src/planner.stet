@@ -99,10 +99,10 @@ fn Planner.judge(self, game: Game) -> Int {
 
   side = game.mover()
   if game.outcome() is some(outcome) {
-    winner = outcome.leader else return 0
+    leader = outcome.leader else return 0
 
     // Win soon, and lose late, in case the other player slips.
-    return if winner == side { win - game.minutes } else { game.minutes - win }
+    return if leader == side { win - game.minutes } else { game.minutes - win }
   }
 
   @trouble(game.checkout, side.rival) - @trouble(game.checkout, side)

@@ -89,8 +89,8 @@ fn lead(level: Level, rival: Level) -> Int {
         game = game.after(planner.choose(game))
       }
 
-      if game.outcome()?.leader is some(winner) {
-        total += if winner == side { 1 } else { -1 }
+      if game.outcome()?.leader is some(leader) {
+        total += if leader == side { 1 } else { -1 }
       }
     }
   }
