@@ -1,28 +1,70 @@
 # Whichever Line You Join
 
-A terminal board game. Any checkout line you join stops moving, and Maureen has the same condition.
-Get your household (`o`) out of the store before hers (`#`). You are holding one lemon.
+This is a board game for one player, against the computer, in a terminal. Any checkout line that you
+join stops moving, and Maureen has the same condition. Your ten relatives and her ten are scattered
+through five queues, and you want yours out of the store first. Your only weapon is to stand in the
+right lane, though stalling her uncle usually stalls your grandmother behind him. You are holding
+one lemon.
 
-    [1]===========  [2] STOPPED ==  [3] STOPPED ==  [4]===========  [5]===========
-    MOTHER   ###    UNCLE    ####   Brother  ooo    Grandma  ooo    Aunt     ooo
-    HUSBAND  ####   Dad      ooooo  Cousin   oo     Stepdad  o      TWIN     ###
-    NANA     ###    Sister   ooo    DAUGHTER ####   Mom      oooo   GODSON   #
-    SON      ###    Grandpa  ooo    NEPHEW   ##     Niece    oo     IN-LAW   ##
-                    >> MAUREEN <<     >> you <<
+## The rules
+You start in lane 1 and move first, and Maureen starts in lane 5. On your turn you must change
+lanes, and then every lane without either of you scans one item from the shopper at its front.
+Maureen then does the same. If one of you joins the other, a manager first sends the back half of
+that queue to the shortest other one, in reverse order.
 
-On your turn you must change lanes, and then every lane without either of you scans an item, from
-the top. If one of you joins the other, a manager first sends the back half of that queue to the
-shortest one, in reverse order. The first household out wins. After 15 turns each the store closes,
-and the household with fewer items left wins. Your receipt itemizes your waiting.
+The first household out wins. After 15 turns each the store closes, and the household with fewer
+items left wins. It's a tie if both get out on the same scan, or have as many items left at closing.
+A tie is a draw, unless you play with `--tiebreak`. Every deal can be won.
 
-## Playing
+## Building and playing
+You need the Stet toolchain. From the top of the project, build the game and start deal 1:
 
     stet build
-    tmp/main
-    tmp/main --level retired --seed 7
-    tmp/main --level retired --seed 7 --moves 212
-    tmp/main --level retired --tiebreak
+    tmp/main --seed 1
 
+The game prints its rules, and then the store. The registers are at the top. Each `o` is an item in
+the cart of one of your relatives, and each `#` is an item in one of hers.
+
+    8:30 pm, 15 turns to closing. Items left: yours 32 (o), Maureen's 32 (#).
+
+    [1] STOPPED ==  [2]===========  [3]===========  [4]===========  [5] STOPPED ==
+    GODSON   #      TWIN     ###    Niece    oo     Grandpa  ooo    Brother  ooo
+    Sister   ooo    Aunt     oooo   IN-LAW   ##     Grandma  ooooo  UNCLE    #####
+    Dad      ooooo  HUSBAND  ####   NANA     ###    Mom      oooo   Stepdad  o
+    DAUGHTER ####   Cousin   oo     NEPHEW   ##     MOTHER   #####  SON      ###
+      >> you <<                                                     >> MAUREEN <<
+
+    Which lane: 2, 3, 4 or 5?
+
+Type `3` and press Enter. You join lane 3, and Maureen replies.
+
+    8:30  You join lane 3.
+          "Lane 3 is paused to decide whether a scone is a bread."
+          Out: her godson.
+    8:31  Maureen joins lane 1.
+          "Lane 1 is paused while a check is written out in full."
+
+    8:32 pm, 14 turns to closing. Items left: yours 29 (o), Maureen's 29 (#).
+
+    [1] STOPPED ==  [2]===========  [3] STOPPED ==  [4]===========  [5]===========
+    Sister   ooo    TWIN     #      Niece    oo     Grandpa  o      Brother  oo
+    Dad      ooooo  Aunt     oooo   IN-LAW   ##     Grandma  ooooo  UNCLE    #####
+    DAUGHTER ####   HUSBAND  ####   NANA     ###    Mom      oooo   Stepdad  o
+    >> MAUREEN <<   Cousin   oo     NEPHEW   ##     MOTHER   #####  SON      ###
+                                      >> you <<
+
+    Which lane: 1, 2, 4 or 5?
+
+Type `hint` to be told what to do next.
+
+    Join lane 1. You can win in 8 turns.
+
+Type `quit` to leave. You get a receipt that itemizes your waiting, and then the way to come back.
+
+    This deal can be won. To try again, use --level attentive --seed 1
+    To carry on, use --level attentive --seed 1 --moves 3
+
+### What you can type
 | Type | To |
 |-|-|
 | `1` to `5` | join that lane |
@@ -30,8 +72,11 @@ and the household with fewer items left wins. Your receipt itemizes your waiting
 | `undo`, `undo 3` | take back your last move, or your last three, with Maureen's replies |
 | `hint` | be told a lane that wins or draws from here, or where the last win in sight was |
 | `board`, `help` | see the store, or the rules, again |
-| `spoiler` | see lanes that win this deal from the start, since every deal can be won |
+| `spoiler` | see lanes that win this deal from the start |
 | `quit` | leave, with your receipt |
+
+### Options
+`--level` says how hard Maureen is to beat.
 
 | `--level` | Maureen thinks ahead | She looks at |
 |-|-|-|
@@ -39,26 +84,30 @@ and the household with fewer items left wins. Your receipt itemizes your waiting
 | `attentive` (the default) | 4 moves | who is stuck behind whom |
 | `retired` | 8 moves | the same, and she has all day |
 
-The same `--seed` and `--level` give the same deal. The game prints both when it starts.
+`--seed 7` chooses the deal, which is otherwise random. The same seed and level always give the same
+deal, and the game prints both when it starts.
+
 `--moves 212`, which needs `--seed`, starts with those lanes already joined and answered. If you
 leave early, the game prints the options that carry it on. If you lose or draw, it says where the
 last win in sight was, and how to go back there.
 
-`--tiebreak` is a house rule. A game that would be a draw, at the door or at closing, goes to
-whichever of you has caused fewer managers. You cause one by joining the other's lane, even if
-there's nothing to halve. Equal counts are still a draw. Maureen doesn't care, and plays as usual.
-The option makes the game easier, since she doesn't play for ties. At `retired`, a player who chooses
-as she does but looks only two moves ahead wins about one deal in six with it, and none without.
+`--tiebreak` is a house rule, which gives a tie to whichever of you has caused fewer managers. You
+cause one by joining the other's lane, even if there's nothing to halve. Equal counts are still a
+draw. Every board then has a line under its clock, such as `Managers caused: you 2, Maureen 1.` It
+counts the moves that stand, including those from `--moves`, and on the board that `try` shows it
+counts the pictured move too. The option makes the game easier, since Maureen doesn't play for ties.
+At `retired`, a player who chooses as she does but looks only two moves ahead wins about one deal in
+six with it, and none without.
 
-With the option, every board has a line under its clock, such as `Managers caused: you 2, Maureen 1.`
-It covers the moves that stand, including those from `--moves`. On the board that `try` draws, it
-covers the pictured move too.
+### Hints
+A hint pictures each lane that you may join, and then the rest of the game, with Maureen at her
+level and a retired Maureen choosing your moves. A win that it finds in this way is "in sight". With
+`--tiebreak`, it counts a pictured tie as the win, loss or draw that it would really be.
 
-A hint pictures each lane that you may join, and then the rest of the game with a retired Maureen
-choosing your moves. She doesn't try everything, so **a hint can miss a win**, or a quicker one, or
-a draw. One that sees no win ends with "Or play on, since a hint can miss a win.", whether or not a
-win remains. What a hint does promise, you get by following the hints. With `--tiebreak`, it counts a
-pictured tie as the win, loss or draw that it would really be.
+What a hint promises, you get by following the hints. But it doesn't try everything, so **a hint can
+miss a win**, or a quicker one, or a draw. One that sees no win says where the last win in sight was
+and which `undo` goes back there. It ends with "Or play on, since a hint can miss a win.", whether
+or not a win remains.
 
 ## What's proved
 The proofs are about the game itself. **Nearly all that's printed is only tested**: the board, the
@@ -66,7 +115,7 @@ verdict, the receipt, what `try` shows, and the lanes, times and options that th
 reading the options, and any command but a lane's number. The proofs don't rule out a crash, or say
 that the program keeps asking for moves until the game ends or you quit.
 
-### The rules
+### Turns and endings
 - A lane with you or Maureen in it never advances. Every other lane scans exactly one item from its
   front shopper, if it has one.
 - Shoppers never vanish or duplicate: each of the twenty is in one queue once, or outside.
@@ -97,7 +146,7 @@ that the program keeps asking for moves until the game ends or you quit.
   typed only the moves that you haven't taken back. That includes its announcements.
 - The search for a deal always ends, and so does the answer to each line.
 
-### Hints
+### What a hint says
 - Of the games that it pictures, a hint picks the quickest win, or else a draw. If several lanes are
   as good, it picks the lowest.
 - A hint keeps its promise. If it finds a win in N turns and you keep following hints, you win
@@ -107,8 +156,9 @@ that the program keeps asking for moves until the game ends or you quit.
   one. The "last win in sight" is the latest such turn, with that hint's lane.
 
 ## What's checked at run time
-Each deal is played through to a win before it's offered, and is thrown away if that fails. It's
-proved that no deal skips this, and that the lanes which won there also win in the real game.
+Before a deal is offered, a retired Maureen plays it through in your place, and it's thrown away
+unless she wins without a tiebreak. It's proved that no deal skips this, and that the lanes which
+won there also win in the real game.
 
 ## What's only tested
 - The position can be read back from the board: every shopper and item, both players' marks, the
@@ -120,18 +170,36 @@ proved that no deal skips this, and that the lanes which won there also win in t
   often than it loses.
 - Whole games, as the program prints them, agree with a separate, plain model of the rules. So do
   their verdicts, and the totals on their receipts.
-- `--tiebreak` changes no deal, spoiler or receipt, and adds just its counts to a board. Without
-  it, games print what they did before there was such an option, apart from a hint's "Or play on".
+- `--tiebreak` changes no deal, spoiler or receipt, and adds just its counts to a board.
+- The example above runs as shown, and the games in src/golden/ print just what's recorded there.
 - `--moves` without `--seed` is refused.
 - The announcements and the rest of the receipt say what happened, and `spoiler` prints the lanes
   that win.
 - The deal and level that a game prints play it again, and the moves that it prints carry it on.
 - The words of each hint, and of the way back to the last win, agree with a plain version all through
   a game. The receipt covers only the moves that stand, and counts moves returned and hints.
-- Answers are quick. The slowest of 4,000 careless games at `retired` took about a second to deal,
-  replay and search for its last win.
+- Answers are quick. The slowest game known, out of 4,000 careless ones at `retired`, takes about a
+  second to deal, replay and search for its last win.
 - The two households have the same carts.
 - Without `--tiebreak`, a deal isn't won by a player who chooses as Maureen does but looks only one
   move ahead, or two at `retired`. Other careless play sometimes wins (see NOTES.md).
 - The search finds a deal well within its 200 tries. No known seed runs out, so the message for that
   is neither proved nor tested.
+
+## Working on it
+`stet prove --thorough` checks the proofs, and `stet test --thorough --scripts` runs the tests.
+SPEC.md is the owner's brief, and NOTES.md has the rules that a change has to keep.
+
+| To change | Look in src/ at |
+|-|-|
+| the options, and the reading and printing of lines | main.stet |
+| what a typed line means, and what the game does about it | command.stet, session.stet |
+| the moves that stand, `undo` and `--moves` | history.stet, visit.stet |
+| the words and pictures | narration.stet, board.stet, receipt.stet, stoppages.stet |
+| the rules | game.stet, checkout.stet, relatives.stet |
+| how Maureen chooses | planner.stet |
+| deals and hints, and the games that they play out | deal.stet, hint.stet, rehearsal.stet |
+
+The claims are written in terms from answers.stet, best_play.stet, promise.stet and replay.stet, and
+the tests' plain model is in model.tests. These say the rules a second time on purpose. Keep them
+apart from the code that they check, or one slip could change both.

@@ -1,4 +1,4 @@
-// Compares all that the real main prints with the transcripts in golden/.
+// Compares what the real main prints with the transcripts in golden/, and with README.md.
 import server/scenarios { run_command }
 import ./main { with_game }
 
@@ -104,4 +104,22 @@ test "with --tiebreak, every board counts the managers" with scenarios {
 test "without --tiebreak, no board counts the managers" with scenarios {
   input = "try 1\ntry 4\nboard\nhelp\nquit\n"
   check_transcript("managers_without_tiebreak.txt", "--seed 16 --moves 4131525212", input)
+}
+
+const readme = embed "../README.md"
+
+test "the example in README.md runs as shown" with scenarios {
+  text = readme.utf8_lossy()
+  (_, some(rest)) = text.cut_text("    tmp/main --seed 1\n") else panic("there's no example")
+  shown = rest.cut_text("\n#").0.lines().filter_map(line => line.strip_prefix("    "))
+  expect not shown.is_empty()
+  with_game(() => {
+    printed = run_command("--seed 1", input: "3\nhint\nquit\n").stdout
+    var matched = 0
+    for line in printed.lines() {
+      if shown.get(matched) == line { matched += 1 }
+    }
+
+    expect matched == shown.size
+  })
 }
